@@ -1,0 +1,1 @@
+# The tutor uses only Python's standard library.
