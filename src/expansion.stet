@@ -1,0 +1,63 @@
+// The whole continued fraction of √n, and its period. Steps are numbered from 0, and step 0 works
+// on √n itself, which isn't part of the cycle.
+part proofs/expansion
+
+import ./recurrence { Quotient, Root, is_reduced, start }
+
+// The longest period that the tutor follows.
+pub const max_period = 1_000_000
+
+// The number that a step works on, however far the recurrence has to run to reach it.
+pub spec fn true_quotient(root: Root, step: Int) -> Quotient {
+  claim if step <= 0 { result == start } else { is_reduced(result, root) }
+
+  if step <= 0 { start } else { root.next(true_quotient(root, step - 1)) }
+}
+
+pub spec fn true_term(root: Root, step: Int) -> Int { root.term(true_quotient(root, step)) }
+
+// The cycle holds the quotients of steps 1 and on, as far as the first whose denominator is 1.
+pub type Expansion { pub readonly root: Root, cycle: List<Quotient> }
+  claim 1 <= @cycle.size <= max_period
+  claim every at, x in @cycle { x == true_quotient(@root, at + 1) }
+  claim every at, x in @cycle { (x.denominator == 1) == (at == @cycle.size - 1) }
+
+pub data PeriodTooLong {}
+
+// This never compares terms, which can repeat by chance. A denominator of 1 leaves √n minus its
+// whole part over, as step 0 did, and from there every step has to repeat.
+pub fn Expansion.of(root: Root) -> Expansion {
+  claim if succeeds { result.root == root }
+  claim if fails {
+    every step in 1..=max_period { true_quotient(root, step).denominator != 1 }
+  }
+
+  var cycle = List<Quotient>(), x = start
+  while cycle.size < max_period {
+    invariant x == true_quotient(root, cycle.size)
+    invariant every at, earlier in cycle { earlier == true_quotient(root, at + 1) }
+    invariant every step in 1..=cycle.size { true_quotient(root, step).denominator != 1 }
+
+    x = root.next(x)
+    cycle.push(x)
+    if x.denominator == 1 { return Expansion { root, cycle } }
+  }
+
+  fail PeriodTooLong {}
+}
+
+pub fn Expansion.period(self) -> Size { @cycle.size }
+
+pub fn Expansion.quotient(self, step: Size) -> Quotient {
+  claim result == true_quotient(@root, step)
+
+  if step == 0 { return start }
+  proof place_in_cycle(self, step)
+  @cycle[(step - 1) % @cycle.size]
+}
+
+pub fn Expansion.term(self, step: Size) -> Int {
+  claim result == true_term(@root, step)
+
+  @root.term(@quotient(step))
+}

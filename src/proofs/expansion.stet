@@ -1,0 +1,29 @@
+part of expansion
+
+// The step after the cycle's last is the same as its first.
+proof fn comes_around(expansion: Expansion) {
+  claim true_quotient(expansion.root, expansion.period() + 1) == true_quotient(expansion.root, 1)
+
+  last = true_quotient(expansion.root, expansion.period())
+  prove last == expansion.cycle[expansion.period() - 1]
+  prove last.denominator == 1 and last.offset == expansion.root.floor
+}
+
+proof fn place_in_cycle(expansion: Expansion, step: Int) {
+  require step >= 1
+  claim true_quotient(expansion.root, step) == expansion.cycle[(step - 1) % expansion.period()]
+  decreases step
+
+  period = expansion.period()
+  if step > 1 {
+    place_in_cycle(expansion, step - 1)
+    comes_around(expansion)
+    rounds = (step - 2) / period
+    at = (step - 2) % period
+    if at + 1 == period {
+      division_is_unique(step - 1, period, rounds + 1, 0)
+    } else {
+      division_is_unique(step - 1, period, rounds, at + 1)
+    }
+  }
+}
