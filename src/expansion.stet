@@ -61,3 +61,33 @@ pub fn Expansion.term(self, step: Size) -> Int {
 
   @root.term(@quotient(step))
 }
+
+// **The period is true.** Every term after the first comes back one period later, forever.
+pub proof fn period_is_true(expansion: Expansion, step: Int) {
+  require step >= 1
+  claim true_term(expansion.root, step + expansion.period()) == true_term(expansion.root, step)
+
+  period = expansion.period()
+  place_in_cycle(expansion, step)
+  place_in_cycle(expansion, step + period)
+  division_is_unique(step + period - 1, period, (step - 1) / period + 1, (step - 1) % period)
+}
+
+// **No other length works,** apart from the period's multiples. Any other is broken at the end of
+// each round, so it doesn't even settle in later.
+pub proof fn period_is_shortest(expansion: Expansion, length: Int, rounds: Int) {
+  require length >= 1, length % expansion.period() != 0, rounds >= 1
+  claim true_term(expansion.root, rounds * expansion.period() + length)
+    != true_term(expansion.root, rounds * expansion.period())
+
+  period = expansion.period()
+  division_is_unique(rounds * period - 1, period, rounds - 1, period - 1)
+  division_is_unique(
+    rounds * period + length - 1,
+    period,
+    rounds + length / period,
+    length % period - 1,
+  )
+  largest_term_is_last(expansion, rounds * period)
+  largest_term_is_last(expansion, rounds * period + length)
+}

@@ -27,3 +27,15 @@ proof fn place_in_cycle(expansion: Expansion, step: Int) {
     }
   }
 }
+
+// The cycle ends with twice the first term, and has that term nowhere else.
+proof fn largest_term_is_last(expansion: Expansion, step: Int) {
+  require step >= 1
+  claim (true_term(expansion.root, step) == 2 * expansion.root.floor)
+    == ((step - 1) % expansion.period() == expansion.period() - 1)
+
+  place_in_cycle(expansion, step)
+  x = true_quotient(expansion.root, step)
+  prove (x.denominator == 1) == ((step - 1) % expansion.period() == expansion.period() - 1)
+  quotient_bound(expansion.root.floor + x.offset, x.denominator, 2 * expansion.root.floor)
+}
