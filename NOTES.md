@@ -2,7 +2,9 @@
 
 ## Open questions about the spec
 - **What is "what's left over"?** The tutor asks for the number minus its term, such as √7 − 2.
-  Some courses mean the reciprocal of that, (√7 + 2)/3, so that's accepted too.
+  Some courses mean the reciprocal of that, (√7 + 2)/3. That's neither right nor wrong here: the
+  tutor says what it wants and asks again. It can't be accepted, since for √2 a lost sign gives the
+  same number.
 - **How large is "too large to handle"?** The spec gives no sizes. README.md lists the ones chosen.
 
 ## Rules that must always hold

@@ -1,0 +1,77 @@
+// Decides whether an answer is right, and if it isn't, where it went wrong. Only its value counts,
+// and never the way that it was written.
+import ./expansion { Expansion, true_quotient, true_term }
+import ./surd { Surd }
+
+pub type Question = term | leftover
+
+pub type Verdict = right | wrong(Slip) | not_counted(Misunderstanding)
+
+pub type Slip =
+  | term_not_whole
+  | term_too_large
+  | term_too_small
+  | nothing_subtracted
+  | term_added
+  | term_not_scaled  // The term was taken from the numerator without multiplying it first.
+  | subtracted_backward
+  | sign_lost
+  | brackets_missing
+  | root_lost
+  | wrong_denominator
+  | wrong_numerator
+  | wrong_leftover
+
+// An answer that may be sound, but isn't what was asked for.
+pub type Misunderstanding = approximated | already_flipped
+
+pub spec fn is_correct(answer: Surd, question: Question, expansion: Expansion, step: Int) -> Bool {
+  x = true_quotient(expansion.root, step)
+  term = true_term(expansion.root, step)
+  match question {
+    :term => answer.has_value(term, 0, 1)
+    :leftover => answer.has_value(x.offset - term * x.denominator, 1, x.denominator)
+  }
+}
+
+pub fn judge(answer: Surd, question: Question, expansion: Expansion, step: Size) -> Verdict {
+  claim (result is :right) == is_correct(answer, question, expansion, step)
+
+  match question {
+    :term => judge_term(answer, expansion.term(step))
+    :leftover => judge_leftover(answer, expansion, step)
+  }
+}
+
+fn judge_term(answer: Surd, term: Int) -> Verdict {
+  if answer.equals(term, 0, 1) { return :right }
+  if not answer.is_whole() { return :wrong(:term_not_whole) }
+  :wrong(if answer.whole.sub_int(term).negative { :term_too_small } else { :term_too_large })
+}
+
+fn judge_leftover(answer: Surd, expansion: Expansion, step: Size) -> Verdict {
+  x = expansion.quotient(step)
+  term = expansion.term(step)
+  if answer.equals(x.offset - term * x.denominator, 1, x.denominator) { return :right }
+
+  // This can't be marked right, since a lost sign sometimes gives the same number, as for √2.
+  next = expansion.quotient(step + 1)
+  if answer.equals(next.offset, 1, next.denominator) { return :not_counted(:already_flipped) }
+  if answer.is_rational() and not answer.is_whole() { return :not_counted(:approximated) }
+  :wrong(leftover_slip(answer, x.offset, x.denominator, term))
+}
+
+// Finds the slip that turns (√n + offset)/denominator - term into this wrong answer.
+fn leftover_slip(answer: Surd, offset: Int, denominator: Int, term: Int) -> Slip {
+  left = offset - term * denominator
+  if answer.is_rational() { return :root_lost }
+  if answer.equals(offset, 1, denominator) { return :nothing_subtracted }
+  if answer.equals(offset + term * denominator, 1, denominator) { return :term_added }
+  if answer.equals(offset - term, 1, denominator) { return :term_not_scaled }
+  if answer.equals(-left, -1, denominator) { return :subtracted_backward }
+  if answer.equals(-left, 1, denominator) { return :sign_lost }
+  if answer.equals(left, denominator, denominator) { return :brackets_missing }
+  if answer.whole == answer.roots.mul_int(left) { return :wrong_denominator }
+  if answer.denominator == answer.roots.mul_int(denominator) { return :wrong_numerator }
+  :wrong_leftover
+}

@@ -1,0 +1,49 @@
+import ./notation
+import ./recurrence { Root }
+
+fn verdict(n: recurrence.Radicand, step: Size, question: Question, typed: Str) -> Verdict {
+  judge(notation.read(typed, n), question, Expansion.of(Root.of(n)), step)
+}
+
+// Step 1 of √7 works on (√7 + 2)/3. Its term is 1, which leaves (√7 - 1)/3.
+test "a term" {
+  expect verdict(7, 1, :term, each("1", "+1", "1.0", "3/3")) == :right
+  expect verdict(7, 1, :term, each("2", "9".repeat(40))) == :wrong(:term_too_large)
+  expect verdict(7, 1, :term, each("0", "-1")) == :wrong(:term_too_small)
+  expect verdict(7, 1, :term, each("1.5", "1 + r")) == :wrong(:term_not_whole)
+}
+
+test "each slip in a leftover is told apart" {
+  expect verdict(7, 1, :leftover, "(r+2)/3") == :wrong(:nothing_subtracted)
+  expect verdict(7, 1, :leftover, "(r+5)/3") == :wrong(:term_added)
+  expect verdict(7, 1, :leftover, "(r+1)/3") == :wrong(:term_not_scaled)
+  expect verdict(7, 1, :leftover, "(1-r)/3") == :wrong(:subtracted_backward)
+  expect verdict(19, 2, :leftover, "(r+3)/5") == :wrong(:sign_lost)
+  expect verdict(7, 1, :leftover, "r-1/3") == :wrong(:brackets_missing)
+  expect verdict(7, 1, :leftover, "0") == :wrong(:root_lost)
+  expect verdict(7, 1, :leftover, each("r-1", "(r-1)/2")) == :wrong(:wrong_denominator)
+  expect verdict(7, 1, :leftover, "(r-2)/3") == :wrong(:wrong_numerator)
+  expect verdict(7, 1, :leftover, "(r-4)/5") == :wrong(:wrong_leftover)
+}
+
+test "a decimal or a flipped leftover is neither right nor wrong" {
+  expect verdict(7, 0, :leftover, "0.6457513110645906") == :not_counted(:approximated)
+  expect verdict(7, 0, :leftover, each("(r+2)/3", "1/(r-2)")) == :not_counted(:already_flipped)
+  expect verdict(2, 0, :leftover, "r+1") == :not_counted(:already_flipped)
+}
+
+// The student here knows nothing of the recurrence. She only subtracts and flips.
+test "a leftover is right in any terms, and wrong if it's off by a hair" (n: u16, scale: u32) {
+  if n.isqrt() * n.isqrt() == n or scale == 0 { return }
+  expansion = Expansion.of(Root.of(n))
+  var x = "sqrt({n})"
+  for step in 0..6 {
+    leftover = "({x} - {expansion.term(step)})"
+    expect judge(notation.read("{scale}{leftover}/{scale}", n), :leftover, expansion, step)
+      == :right
+
+    almost = notation.read("{leftover} + 0.000000000000000000000000000001", n)
+    expect judge(almost, :leftover, expansion, step) is :wrong(_)
+    x = "1/{leftover}"
+  }
+}
