@@ -1,0 +1,89 @@
+// What the tutor says about one step.
+import ./expansion { Expansion }
+import ./grading { Misunderstanding, Slip }
+import ./notation { Unreadable }
+import ./surd { Surd }
+
+// A step takes `term` away from (√n + offset)/denominator.
+pub data Step { number: Size, n: Int, floor: Int, offset: Int, denominator: Int, term: Int }
+
+pub fn Step.of(expansion: Expansion, number: Size) -> Step {
+  x = expansion.quotient(number)
+  Step {
+    number,
+    n: expansion.root.n,
+    floor: expansion.root.floor,
+    offset: x.offset,
+    denominator: x.denominator,
+    term: expansion.term(number),
+  }
+}
+
+pub fn Step.quotient(self) -> Text { Surd.of(@offset, 1, @denominator).text(@n) }
+
+pub fn Step.leftover(self) -> Text {
+  Surd.of(@offset - @term * @denominator, 1, @denominator).text(@n)
+}
+
+// Opens the step, and shows how its number comes from the last leftover.
+pub fn Step.heading(self) -> Text {
+  if @number == 0 { return "Step 0. Start with √{@n}." }
+
+  product = @n - @offset * @offset
+  earlier = product / @denominator
+  flipped = "{earlier}/(√{@n} - {@offset})"
+  cleared = if earlier == 1 { "" } else { " = {earlier}(√{@n} + {@offset})/{product}" }
+  "Step {@number}. Flip what was left: {flipped}{cleared} = {@quotient()}"
+}
+
+// Says where an answer went wrong.
+pub fn Step.explain(self, slip: Slip, answer: Surd) -> Text {
+  typed = answer.text(@n)
+  match slip {
+    :term_not_whole => "A term is a whole number: {@quotient()} rounded down."
+    :term_too_large => "Too large. {@quotient()} is below {typed}, {@reason(answer)}."
+    :term_too_small => {
+      above = answer.add(Surd.of(1, 0, 1))
+      "Too small. {@quotient()} is above {above.text(@n)}, {@reason(above)}."
+    }
+    :nothing_subtracted => "That's the number you started with. Take the term {@term} away."
+    :term_added => "You added the term {@term}. Take it away instead."
+    :term_not_scaled =>
+      "You took {@term} from the numerator, but {@term} is {@term * @denominator}/{@denominator}."
+    :subtracted_backward => "That's negative. Take the term from the number, and not the reverse."
+    :sign_lost => "Check the sign of {@offset} - {@term * @denominator} in the numerator."
+    :brackets_missing => "Put the numerator in brackets, or only its last part gets divided."
+    :root_lost => "The √{@n} has gone missing. Taking a whole number away can't remove it."
+    :wrong_denominator =>
+      "I read {typed}. Check the denominator: taking a whole number away doesn't change it."
+    :wrong_numerator => "I read {typed}. The √{@n} part is right, so check the number beside it."
+    :wrong_leftover => "I read {typed}, which isn't {@quotient()} - {@term}."
+  }
+}
+
+// Compares the step's number with a whole number, by squaring.
+fn Step.reason(self, whole: Surd) -> Text {
+  bound = whole.whole.mul_int(@denominator).sub_int(@offset)
+  if bound.sign() <= 0 { return "as √{@n} > {bound}" }
+
+  square = bound.mul(bound)
+  if square.sub_int(@n).negative { return "as √{@n} > {bound} ({bound}² is only {square})" }
+  "as √{@n} < {bound} ({bound}² is {square})"
+}
+
+pub fn Step.clarify(self, misunderstanding: Misunderstanding) -> Text {
+  match misunderstanding {
+    :approximated => "No decimal or plain fraction is exact here. Keep √{@n} in your answer."
+    :already_flipped => "That's the leftover flipped. First give me {@quotient()} - {@term} itself."
+  }
+}
+
+pub fn why_unreadable(reason: Unreadable, n: Int) -> Text {
+  match reason {
+    :syntax => "I can't read that. Write a number, or something like (sqrt({n}) - 5)/9."
+    :ambiguous => "I could read that in two ways. Add brackets or a * to say which."
+    :divides_by_zero => "That divides by zero."
+    :unrelated_root => "I can't compare that root with √{n}. Write your answer using √{n}."
+    :too_deep => "That's nested too deeply for me to read."
+  }
+}
