@@ -1,21 +1,41 @@
 // roots NUMBER
-import big
 import cli
 import io
 import system
-import ./isqrt
+import ./console { LineTooLong, ask, say }
+import ./expansion { Expansion, PeriodTooLong }
+import ./isqrt { RootError }
+import ./lesson { Lesson }
+import ./recurrence { PerfectSquare, Radicand, Root }
 
-// Prints the whole part of a square root.
-data Options { number: u64 }
+// Walks you through the continued fraction of a square root.
+data Options { number: Radicand }
 
 Options is cli.Cli { number as "NUMBER" }
 
+fn teach(edit lesson: Lesson) {
+  say(lesson.opening())
+  while ask(lesson.prompt()) is some(typed) { say(lesson.respond(typed)) }
+}
+
+fn run(options: Options) {
+  var lesson = Lesson.new(Expansion.of(Root.of(options.number)))
+  teach(edit lesson)
+}
+
 fn main() -> u8 {
   options = cli.read<Options>("roots") catch e { return cli.report(e) }
-  root = isqrt.floor_root(big.Nat.from_u64(options.number)) catch e {
-    return io.report(1, "roots: {system.unquoted_line(e.message)}")
+  run(options) catch e {
+    message = match e {
+      PerfectSquare(_) => "That's a perfect square."
+      PeriodTooLong(_) => "That root's period has over {expansion.max_period.with_commas()} terms, which is too large to handle."
+      LineTooLong(_) => "That answer is too large to handle."
+      RootError(error) => "{error.message}"
+      io.Error(error) => "{error}"
+    }
+
+    return io.report(1, "roots: {system.unquoted_line(message)}")
   }
 
-  Console.print("{root}")
   0
 }

@@ -1,4 +1,4 @@
 #!/bin/sh
 # Runs the built program, $PROGRAM, with the real Python.
 set -e
-test "$("$PROGRAM" 7)" = 2
+echo 2 | "$PROGRAM" 7 | grep -q '^Right'
