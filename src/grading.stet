@@ -1,9 +1,10 @@
 // Decides whether an answer is right, and if it isn't, where it went wrong. Only its value counts,
 // and never the way that it was written.
+import big
 import ./expansion { Expansion, true_quotient, true_term }
 import ./surd { Surd }
 
-pub type Question = term | leftover
+pub type Question = term | leftover | period
 
 pub type Verdict = right | wrong(Slip) | not_counted(Misunderstanding)
 
@@ -21,9 +22,11 @@ pub type Slip =
   | wrong_denominator
   | wrong_numerator
   | wrong_leftover
+  | period_not_shortest
+  | period_false
 
 // An answer that may be sound, but isn't what was asked for.
-pub type Misunderstanding = approximated | already_flipped
+pub type Misunderstanding = approximated | already_flipped | not_a_count | term_for_length
 
 pub spec fn is_correct(answer: Surd, question: Question, expansion: Expansion, step: Int) -> Bool {
   x = true_quotient(expansion.root, step)
@@ -31,6 +34,7 @@ pub spec fn is_correct(answer: Surd, question: Question, expansion: Expansion, s
   match question {
     :term => answer.has_value(term, 0, 1)
     :leftover => answer.has_value(x.offset - term * x.denominator, 1, x.denominator)
+    :period => answer.has_value(expansion.period(), 0, 1)
   }
 }
 
@@ -40,6 +44,7 @@ pub fn judge(answer: Surd, question: Question, expansion: Expansion, step: Size)
   match question {
     :term => judge_term(answer, expansion.term(step))
     :leftover => judge_leftover(answer, expansion, step)
+    :period => judge_period(answer, expansion)
   }
 }
 
@@ -74,4 +79,19 @@ fn leftover_slip(answer: Surd, offset: Int, denominator: Int, term: Int) -> Slip
   if answer.whole == answer.roots.mul_int(left) { return :wrong_denominator }
   if answer.denominator == answer.roots.mul_int(denominator) { return :wrong_numerator }
   :wrong_leftover
+}
+
+// The verdict is the same at every step, so a student who sees the period early is right too.
+fn judge_period(answer: Surd, expansion: Expansion) -> Verdict {
+  if answer.equals(expansion.period(), 0, 1) { return :right }
+  if not answer.is_whole() or answer.whole.sign() <= 0 { return :not_counted(:not_a_count) }
+
+  // √5 is [2; 4, 4, 4, …], so "the period is 4" may be a true statement about its one term.
+  if expansion.period() == 1 and answer.equals(expansion.term(1), 0, 1) {
+    return :not_counted(:term_for_length)
+  }
+
+  period = big.Integer.from_int(expansion.period())
+  rounds = answer.whole.div_rem_floor(period) else panic("a period has at least one term")
+  :wrong(if rounds.remainder.is_zero() { :period_not_shortest } else { :period_false })
 }

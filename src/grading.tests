@@ -47,3 +47,17 @@ test "a leftover is right in any terms, and wrong if it's off by a hair" (n: u16
     x = "1/{leftover}"
   }
 }
+
+// √13 is [3; 1, 1, 1, 1, 6, …].
+test "only the shortest true period is right, at any step" {
+  step = each(1, 4, 5, 12)
+  expect verdict(13, step, :period, "5") == :right
+  expect verdict(13, step, :period, each("1", "2", "4", "6", "9".repeat(40)))
+    == :wrong(:period_false)
+  expect verdict(13, step, :period, each("10", "5".repeat(40))) == :wrong(:period_not_shortest)
+}
+
+test "what isn't a length isn't marked as one" {
+  expect verdict(13, 5, :period, each("0", "-5", "2.5", "r")) == :not_counted(:not_a_count)
+  expect verdict(5, 1, :period, "4") == :not_counted(:term_for_length)
+}

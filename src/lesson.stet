@@ -12,6 +12,7 @@ pub type Lesson {
   pub readonly step: Size = 0,
   pub readonly question: Question = :term,
   pub readonly score: Score = Score {},
+  pub readonly is_over: Bool = false,
 }
 
 pub fn Lesson.new(take expansion: Expansion) -> Lesson { Lesson { expansion } }
@@ -24,13 +25,20 @@ pub fn Lesson.prompt(self) -> Text {
   match @question {
     :term => "Term (the whole part)? "
     :leftover => "What's left over? "
+    :period => "Has the pattern come around? Type its length, or Enter if not: "
   }
 }
 
 // Takes a line that the student typed, and returns what the tutor says to it.
 pub fn Lesson.respond(edit self, typed: Str) -> Text {
+  if @question == :period {
+    if typed is "" | "n" | "no" | "not yet" { return @decline_period() }
+    if typed is "y" | "yes" { return wording.ask_for_count }
+  }
+
   n = @expansion.root.n
   answer = notation.read(typed, n) catch Unreadable(reason) {
+    if @question == :period { return not_counted(wording.ask_for_count) }
     return not_counted(wording.why_unreadable(reason, n))
   }
 
@@ -52,6 +60,9 @@ fn Lesson.mark(edit self, answer: Surd) -> Text {
     @score.right == old @score.right and @question == old @question and @step == old @step
   }
 
+  // Only the true period ends the lesson.
+  claim @is_over == (old @is_over or (was_correct and old @question == :period))
+
   match grading.judge(answer, @question, @expansion, @step) {
     :right => {
       @score.right += 1
@@ -69,14 +80,29 @@ fn Lesson.mark(edit self, answer: Surd) -> Text {
 fn Lesson.move_on(edit self) -> Text {
   claim @score == old @score
 
-  step = @current()
+  step = Step.of(@expansion, @step)
   match @question {
     :term => {
       @question = :leftover
       "{step.quotient()} is between {step.term} and {step.term + 1}, so the term is {step.term}."
     }
-    :leftover => "{step.leftover()} is left over.\n{@next_step()}"
+    :leftover => {
+      answer = "{step.leftover()} is left over."
+      if @step == 0 { return "{answer}\n{@next_step()}" }
+      @question = :period
+      "{answer}\n{step.terms_so_far()}"
+    }
+    :period => {
+      @is_over = true
+      wording.conclusion(@expansion)
+    }
   }
+}
+
+// Waiting to see more terms is never a slip, even once the pattern has come around.
+fn Lesson.decline_period(edit self) -> Text {
+  if @step < @expansion.period() { return @next_step() }
+  "On we go, but look back: one of your leftovers has already come up again.\n{@next_step()}"
 }
 
 fn Lesson.next_step(edit self) -> Text {

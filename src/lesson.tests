@@ -28,3 +28,30 @@ test "what can't be marked costs nothing" {
     .ends_with("counted.)")
   expect lesson.score == Score { right: 1 } and lesson.question == :leftover
 }
+
+// √41 is [6; 2, 2, 12, …].
+const two_steps_of_41: List<Str> = ["6", "r-6", "2", "(r-4)/5", "", "2", "(r-6)/5"]
+
+test "terms that happen to repeat don't end the lesson, and the true period does" {
+  var lesson = lesson_after(41, two_steps_of_41)
+  expect lesson.respond(each("1", "2")).starts_with("No. Terms can mislead")
+  for line in ["no", "12", "r-6", "yes", "2, 2, 12"] { _ = lesson.respond(line) }
+  expect lesson.respond("6").contains("sooner")
+  expect not lesson.is_over
+
+  expect lesson.respond("3")
+    == "Right. The period is 3: step 3 leaves √41 - 6, just as step 0 did.\n"
+      + "√41 = [6; (2, 2, 12)], where the part in round brackets repeats forever."
+
+  expect lesson.is_over and lesson.score == Score { right: 9, slips: 2 }
+}
+
+test "the true period is right even before it has come around" {
+  expect lesson_after(41, two_steps_of_41 + ["3"]).is_over
+}
+
+test "going on past the period earns a nudge, and no slip" {
+  var lesson = lesson_after(2, ["1", "r-1", "2", "r-1"])
+  expect lesson.respond("").contains("look back")
+  expect lesson.step == 2 and lesson.score == Score { right: 4 }
+}

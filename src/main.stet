@@ -15,7 +15,7 @@ Options is cli.Cli { number as "NUMBER" }
 
 fn teach(edit lesson: Lesson) {
   say(lesson.opening())
-  while ask(lesson.prompt()) is some(typed) { say(lesson.respond(typed)) }
+  while not lesson.is_over and ask(lesson.prompt()) is some(typed) { say(lesson.respond(typed)) }
 }
 
 fn run(options: Options) {

@@ -1,15 +1,24 @@
-// What the tutor says about one step.
+// What the tutor says about a step, and about the period.
 import ./expansion { Expansion }
 import ./grading { Misunderstanding, Slip }
 import ./notation { Unreadable }
 import ./surd { Surd }
 
 // A step takes `term` away from (√n + offset)/denominator.
-pub data Step { number: Size, n: Int, floor: Int, offset: Int, denominator: Int, term: Int }
+pub data Step {
+  expansion: read Expansion,
+  number: Size,
+  n: Int,
+  floor: Int,
+  offset: Int,
+  denominator: Int,
+  term: Int,
+}
 
 pub fn Step.of(expansion: Expansion, number: Size) -> Step {
   x = expansion.quotient(number)
   Step {
+    expansion,
     number,
     n: expansion.root.n,
     floor: expansion.root.floor,
@@ -58,7 +67,29 @@ pub fn Step.explain(self, slip: Slip, answer: Surd) -> Text {
       "I read {typed}. Check the denominator: taking a whole number away doesn't change it."
     :wrong_numerator => "I read {typed}. The √{@n} part is right, so check the number beside it."
     :wrong_leftover => "I read {typed}, which isn't {@quotient()} - {@term}."
+    :period_not_shortest =>
+      "The terms do repeat every {typed}, but they repeat sooner than that too."
+    :period_false => @refute_period(answer.whole.to_int())
   }
+}
+
+// Shows that a length isn't a period, from the steps that the student has done if they're enough.
+fn Step.refute_period(self, claimed: Int?) -> Text {
+  if claimed is some(length) and 1 <= length <= @number {
+    for first in 1..=@number - length {
+      term = @expansion.term(first)
+      later = @expansion.term(first + length)
+      if term != later {
+        return "No. Step {first} gave the term {term}, but step {first + length} gave {later}."
+      }
+    }
+
+    return "No. Terms can mislead, so compare leftovers: step 0 left "
+      + "{Step.of(@expansion, 0).leftover()}, but step {length} left "
+      + "{Step.of(@expansion, length).leftover()}."
+  }
+
+  "No, that isn't the period. It's also more steps than you've done since step 0."
 }
 
 // Compares the step's number with a whole number, by squaring.
@@ -75,7 +106,34 @@ pub fn Step.clarify(self, misunderstanding: Misunderstanding) -> Text {
   match misunderstanding {
     :approximated => "No decimal or plain fraction is exact here. Keep √{@n} in your answer."
     :already_flipped => "That's the leftover flipped. First give me {@quotient()} - {@term} itself."
+    :not_a_count => ask_for_count
+    :term_for_length => "If you mean that the term {@term} repeats, tell me how many terms that is."
   }
+}
+
+pub const ask_for_count = "Type how many terms are in the part that repeats, or Enter to go on."
+
+pub fn Step.terms_so_far(self) -> Text {
+  "So far √{@n} = [{@floor}; {list_terms(@expansion, @number)}, …]"
+}
+
+// Gives the period, and the reason why it is one.
+pub fn conclusion(expansion: Expansion) -> Text {
+  first = Step.of(expansion, 0)
+  period = expansion.period()
+  "The period is {period}: step {period} leaves {first.leftover()}, just as step 0 did.\n"
+    + "√{first.n} = [{first.term}; ({list_terms(expansion, period)})], "
+    + "where the part in round brackets repeats forever."
+}
+
+// Lists the terms of steps 1 to `last`, or just the two ends of a long run.
+fn list_terms(expansion: Expansion, last: Size) -> Text {
+  if last <= 60 { return join_terms(expansion, 1, last) }
+  "{join_terms(expansion, 1, 20)}, …{last - 40} more…, {join_terms(expansion, last - 19, last)}"
+}
+
+fn join_terms(expansion: Expansion, first: Size, last: Size) -> Text {
+  List.filled_by(last + 1 - first, at => "{expansion.term(first + at)}").join(", ")
 }
 
 pub fn why_unreadable(reason: Unreadable, n: Int) -> Text {
