@@ -1,11 +1,21 @@
 // A lesson on one number: which question is open, and the score so far.
 import ./expansion { Expansion }
 import ./grading { Question, is_correct }
+import ./hints
 import ./notation { Unreadable }
 import ./surd { Surd }
 import ./wording { Step }
 
-pub data Score { right: Size = 0, slips: Size = 0 }
+pub data Score { right: Size = 0, slips: Size = 0, shown: Size = 0, hints: Size = 0 }
+
+// Each slip and each answer that was shown counts against the grade. Hints are free.
+pub fn Score.grade(self) -> Text {
+  marked = @right + @slips + @shown
+  if marked == 0 { return "There's nothing to grade." }
+
+  "Grade: {@right} right out of {marked} ({100 * @right / marked}%), with "
+    + "{@slips.with_noun("slip")}, {@shown.with_noun("answer")} shown and {@hints.with_noun("hint")}."
+}
 
 pub type Lesson {
   pub readonly expansion: Expansion,
@@ -13,13 +23,23 @@ pub type Lesson {
   pub readonly question: Question = :term,
   pub readonly score: Score = Score {},
   pub readonly is_over: Bool = false,
+  has_had_nudge: Bool = false,  // This is for the open question.
 }
 
 pub fn Lesson.new(take expansion: Expansion) -> Lesson { Lesson { expansion } }
 
 fn Lesson.current(self) -> Step { Step.of(@expansion, @step) }
 
-pub fn Lesson.opening(self) -> Text { @current().heading() }
+fn Lesson.instructions(self) -> Text {
+  n = @expansion.root.n
+  """
+    At each step, give the term (the whole part) and then exactly what's left over.
+    Write √{n} as sqrt({n}) or just r, as in (r - 5)/9. Any equal form will do.
+    You can also type hint, show (for the answer), help or quit.
+    """
+}
+
+pub fn Lesson.opening(self) -> Text { "{@instructions()}\n\n{@current().heading()}" }
 
 pub fn Lesson.prompt(self) -> Text {
   match @question {
@@ -31,11 +51,28 @@ pub fn Lesson.prompt(self) -> Text {
 
 // Takes a line that the student typed, and returns what the tutor says to it.
 pub fn Lesson.respond(edit self, typed: Str) -> Text {
-  if @question == :period {
-    if typed is "" | "n" | "no" | "not yet" { return @decline_period() }
-    if typed is "y" | "yes" { return wording.ask_for_count }
+  match typed {
+    "help" => @instructions()
+    "hint" | "h" | "?" => @hint()
+    "show" => @show()
+    "" | "n" | "no" | "not yet" if @question == :period => @decline_period()
+    "y" | "yes" if @question == :period => wording.ask_for_count
+    else => @read_and_mark(typed)
   }
+}
 
+fn Lesson.hint(edit self) -> Text {
+  @score.hints += 1
+  if replace(edit @has_had_nudge, true) { return hints.working(@question, @current()) }
+  hints.nudge(@question, @current())
+}
+
+fn Lesson.show(edit self) -> Text {
+  @score.shown += 1
+  @move_on()
+}
+
+fn Lesson.read_and_mark(edit self, typed: Str) -> Text {
   n = @expansion.root.n
   answer = notation.read(typed, n) catch Unreadable(reason) {
     if @question == :period { return not_counted(wording.ask_for_count) }
@@ -60,7 +97,7 @@ fn Lesson.mark(edit self, answer: Surd) -> Text {
     @score.right == old @score.right and @question == old @question and @step == old @step
   }
 
-  // Only the true period ends the lesson.
+  // The only answer that ends the lesson is the true period.
   claim @is_over == (old @is_over or (was_correct and old @question == :period))
 
   match grading.judge(answer, @question, @expansion, @step) {
@@ -80,6 +117,7 @@ fn Lesson.mark(edit self, answer: Surd) -> Text {
 fn Lesson.move_on(edit self) -> Text {
   claim @score == old @score
 
+  @has_had_nudge = false
   step = Step.of(@expansion, @step)
   match @question {
     :term => {
@@ -108,5 +146,6 @@ fn Lesson.decline_period(edit self) -> Text {
 fn Lesson.next_step(edit self) -> Text {
   @step += 1
   @question = :term
+  @has_had_nudge = false
   "\n{@current().heading()}"
 }

@@ -55,3 +55,23 @@ test "going on past the period earns a nudge, and no slip" {
   expect lesson.respond("").contains("look back")
   expect lesson.step == 2 and lesson.score == Score { right: 4 }
 }
+
+test "each question's first hint is a nudge, and its second is the working" {
+  var lesson = lesson_after(7, ["hint", "2", "hint", "r-2", "1", "(r-1)/3", "hint", ""])
+  expect lesson.respond("hint") == "Put 2 in place of √7, and round the result down."
+  expect lesson.respond("hint") == "(√7 + 1)/2 is between 3/2 and 4/2."
+  expect lesson.score == Score { right: 4, hints: 5 }
+}
+
+test "an answer that's shown moves the lesson on, and earns nothing" {
+  var lesson = lesson_after(7, ["show"])
+  expect lesson.respond("show").starts_with("√7 - 2 is left over.")
+  for _ in 0..2 { _ = lesson.respond("show") }
+  expect lesson.respond("show").starts_with("The period is 4")
+  expect lesson.is_over and lesson.score == Score { shown: 5 }
+}
+
+expect Score {}.grade() == "There's nothing to grade."
+
+expect Score { right: 4, slips: 1, shown: 1, hints: 2 }.grade()
+  == "Grade: 4 right out of 6 (66%), with 1 slip, 1 answer shown and 2 hints."

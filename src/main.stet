@@ -21,6 +21,7 @@ fn teach(edit lesson: Lesson) {
 fn run(options: Options) {
   var lesson = Lesson.new(Expansion.of(Root.of(options.number)))
   teach(edit lesson)
+  say("\n{lesson.score.grade()}")
 }
 
 fn main() -> u8 {
