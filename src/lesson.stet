@@ -28,6 +28,13 @@ pub type Lesson {
 
 pub fn Lesson.new(take expansion: Expansion) -> Lesson { Lesson { expansion } }
 
+// How many terms the student has been through. Once she has the period she knows them all, so a
+// short lesson is made up to eight, which is enough to see the convergents close in.
+pub fn Lesson.terms_known(self) -> Size {
+  if @is_over { return max(@step + 1, 8) }
+  if @question == :term { @step } else { @step + 1 }
+}
+
 fn Lesson.current(self) -> Step { Step.of(@expansion, @step) }
 
 fn Lesson.instructions(self) -> Text {

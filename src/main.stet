@@ -3,6 +3,7 @@ import cli
 import io
 import system
 import ./console { LineTooLong, ask, say }
+import ./convergents
 import ./expansion { Expansion, PeriodTooLong }
 import ./isqrt { RootError }
 import ./lesson { Lesson }
@@ -18,10 +19,22 @@ fn teach(edit lesson: Lesson) {
   while not lesson.is_over and ask(lesson.prompt()) is some(typed) { say(lesson.respond(typed)) }
 }
 
+data ConvergentsTooLarge {}
+
+fn sum_up(lesson: Lesson) {
+  fractions = convergents.first(lesson.expansion, lesson.terms_known())
+  if not fractions.is_empty() {
+    say("\n{convergents.report(fractions, lesson.expansion.root.n)}")
+  }
+
+  say("\n{lesson.score.grade()}")
+  if fractions.size < lesson.terms_known() { fail ConvergentsTooLarge {} }
+}
+
 fn run(options: Options) {
   var lesson = Lesson.new(Expansion.of(Root.of(options.number)))
   teach(edit lesson)
-  say("\n{lesson.score.grade()}")
+  sum_up(lesson)
 }
 
 fn main() -> u8 {
@@ -31,6 +44,7 @@ fn main() -> u8 {
       PerfectSquare(_) => "That's a perfect square."
       PeriodTooLong(_) => "That root's period has over {expansion.max_period.with_commas()} terms, which is too large to handle."
       LineTooLong(_) => "That answer is too large to handle."
+      ConvergentsTooLarge(_) => "The next convergent has over {convergents.max_digits.with_commas()} digits, which is too large to handle."
       RootError(error) => "{error.message}"
       io.Error(error) => "{error}"
     }

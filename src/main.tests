@@ -33,3 +33,24 @@ test "what's too large to handle stops the tutor, and it says so" with scenarios
     expect not long_answer.stdout.contains("Right")
   })
 }
+
+test "a student who leaves early sees only the convergents that she reached" with scenarios {
+  with_tool(() => {
+    expect not run_command("7").stdout.contains("convergent")
+
+    output = run_command("7", input: "2\nr-2\n1\nquit\n").stdout
+    expect output.contains("  3/1 ") and not output.contains("  5/2 ")
+    expect output.ends_with(
+      "Grade: 3 right out of 3 (100%), with 0 slips, 0 answers shown and 0 hints.\n"
+    )
+  })
+}
+
+// √(k² + 1) is [k; 2k, 2k, …], so here each term adds nine digits.
+test "convergents that grow too large stop the tutor, after the grade" with scenarios {
+  with_tool(() => {
+    result = run_command("250000000000000001", input: "show\nshow\n" + "show\nshow\n\n".repeat(120))
+    expect result.exit_code == 1 and result.stdout.contains("Grade: ")
+    expect result.stderr.contains("over 1,000 digits, which is too large to handle")
+  })
+}
