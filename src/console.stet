@@ -4,7 +4,7 @@ import printf
 import unix { Terminal }
 
 // The most that a terminal lets someone type on one line.
-const max_line_bytes = 4096
+pub const max_line_bytes = 4096
 
 pub data LineTooLong {}
 

@@ -1,4 +1,6 @@
-// roots NUMBER
+// roots [NUMBER]
+//
+// A tutor for the continued fraction of a square root. It exits with 1 if it has to stop.
 import cli
 import io
 import system
@@ -7,12 +9,37 @@ import ./convergents
 import ./expansion { Expansion, PeriodTooLong }
 import ./isqrt { RootError }
 import ./lesson { Lesson }
-import ./recurrence { PerfectSquare, Radicand, Root }
+import ./picking { NumberTooLarge }
+import ./recurrence { PerfectSquare, Root }
 
-// Walks you through the continued fraction of a square root.
-data Options { number: Radicand }
+// Walks you through the continued fraction of a square root, and asks you to spot its period.
+data Options {
+  number: Text?,  // the whole number whose root to expand; leave it out for suggestions
+}
 
 Options is cli.Cli { number as "NUMBER" }
+
+// Returns the root of the number that was typed, or says why it won't do.
+fn consider(typed: Str) -> Root? {
+  n = picking.read(typed) else {
+    say(picking.not_whole)
+    return none
+  }
+
+  Root.of(n) catch PerfectSquare(square) {
+    say(picking.about_square(square.root))
+    return none
+  }
+}
+
+// Asks until the student picks a number that will do, or leaves.
+fn pick(given: Text?) -> Root? {
+  if given is none { say(picking.menu()) }
+  if given is some(typed) and consider(typed) is some(root) { return root }
+  loop {
+    if consider(try ask("\nPick a whole number: ")) is some(root) { return root }
+  }
+}
 
 fn teach(edit lesson: Lesson) {
   say(lesson.opening())
@@ -32,19 +59,24 @@ fn sum_up(lesson: Lesson) {
 }
 
 fn run(options: Options) {
-  var lesson = Lesson.new(Expansion.of(Root.of(options.number)))
+  root = pick(options.number) else return
+  var lesson = Lesson.new(Expansion.of(root))
   teach(edit lesson)
   sum_up(lesson)
+}
+
+fn too_large(what: Str, limit: Int, unit: Str) -> Text {
+  "{what} has over {limit.with_noun(unit)}, which is too large to handle, so I'm stopping."
 }
 
 fn main() -> u8 {
   options = cli.read<Options>("roots") catch e { return cli.report(e) }
   run(options) catch e {
     message = match e {
-      PerfectSquare(_) => "That's a perfect square."
-      PeriodTooLong(_) => "That root's period has over {expansion.max_period.with_commas()} terms, which is too large to handle."
-      LineTooLong(_) => "That answer is too large to handle."
-      ConvergentsTooLarge(_) => "The next convergent has over {convergents.max_digits.with_commas()} digits, which is too large to handle."
+      NumberTooLarge(_) => too_large("That number", recurrence.max_digits, "digit")
+      PeriodTooLong(_) => too_large("That root's period", expansion.max_period, "term")
+      LineTooLong(_) => too_large("That line", console.max_line_bytes, "byte")
+      ConvergentsTooLarge(_) => too_large("The next convergent", convergents.max_digits, "digit")
       RootError(error) => "{error.message}"
       io.Error(error) => "{error}"
     }

@@ -1,5 +1,7 @@
 // These tests run the real main on a simulated machine.
+import big
 import server/scenarios { CommandResult, becomes_true, run_command, start_command }
+import ./isqrt { Python }
 
 fn with_tool(scene: fn()) { scenarios.run(main, autostart: false, scene) }
 
@@ -25,6 +27,11 @@ test "piped answers are shown, without their control characters" with scenarios 
 
 test "what's too large to handle stops the tutor, and it says so" with scenarios {
   with_tool(() => {
+    expect run_command("1000000000000000000") == CommandResult {
+      exit_code: 1,
+      stderr: "roots: That number has over 18 digits, which is too large to handle, so I'm stopping.\n",
+    }
+
     long_period = run_command("999999999999999989")
     expect long_period.exit_code == 1 and long_period.stderr.contains("too large to handle")
 
@@ -52,5 +59,28 @@ test "convergents that grow too large stop the tutor, after the grade" with scen
     result = run_command("250000000000000001", input: "show\nshow\n" + "show\nshow\n\n".repeat(120))
     expect result.exit_code == 1 and result.stdout.contains("Grade: ")
     expect result.stderr.contains("over 1,000 digits, which is too large to handle")
+  })
+}
+
+test "it asks until it gets a number that has a period" with scenarios {
+  with_tool(() => {
+    output = run_command("", input: "-7\n16\n17\n").stdout
+    expect output.contains("13, 41, 55")
+    expect output.contains("Pick a whole number: -7\nI need a whole number")
+    expect output.contains("Pick a whole number: 16\n16 is a perfect square")
+    expect output.contains("Step 0. Start with √17.")
+
+    expect run_command("9", input: "10\n").stdout.contains("Step 0. Start with √10.")
+    expect run_command("", input: each("", "quit\n")).exit_code == 0
+  })
+}
+
+test "a wrong root from Python stops the tutor before it asks anything" with scenarios {
+  Python.isqrt.answer_next(big.Nat.from_u64(3))
+  with_tool(() => {
+    expect run_command("7", input: "3\n") == CommandResult {
+      exit_code: 1,
+      stderr: "roots: Python's square root was wrong when I squared it, so I can't go on.\n",
+    }
   })
 }
