@@ -55,14 +55,17 @@ pub fn first(expansion: Expansion, count: Size) -> List<Convergent> {
 
 // Sets out each convergent with its square, and points to a solution of Pell's equation.
 pub fn report(convergents: [Convergent], n: Int) -> Text {
-  rows = [("convergent", "its square", "exactly")]
-    + convergents.map(each => ("{each.top}/{each.bottom}", each.decimal_square(), each.square(n)))
+  ratios = ["convergent"] + convergents.map(each => "{each.top}/{each.bottom}")
+  decimals = ["its square"] + align_points(convergents.map(each => each.decimal_square()))
+  squares = ["exactly"] + convergents.map(each => each.square(n))
+  ratio_width = min(width(ratios), widest_column)
+  decimal_width = width(decimals)
 
-  fraction_width = min(rows.max_by(row => row.0.size)?.0.size else 0, widest_column)
-  decimal_width = rows.map(row => row.1.char_count()).max() else 0
   var text = "Squaring the convergents shows them closing in on {n}, from each side in turn:\n"
-  for (ratio, decimal, exact) in rows {
-    text.add("\n  {ratio.pad_end(fraction_width)}  {decimal.pad_end(decimal_width)}  {exact}")
+  for at, ratio in ratios {
+    text.add(
+      "\n  {ratio.pad_end(ratio_width)}  {decimals[at].pad_end(decimal_width)}  {squares[at]}"
+    )
   }
 
   if convergents.first_where(each => each.gap.to_int() == 1) is some(pell) {
@@ -72,6 +75,13 @@ pub fn report(convergents: [Convergent], n: Int) -> Text {
   }
 
   text
+}
+
+fn width(column: [Text]) -> Int { column.map(cell => cell.char_count()).max() else 0 }
+
+fn align_points(decimals: [Text]) -> List<Text> {
+  point = decimals.map(decimal => decimal.find_or_end('.')).max() else 0
+  decimals.map(decimal => " ".repeat(point - decimal.find_or_end('.')) + decimal)
 }
 
 fn Convergent.square(self, n: Int) -> Text {

@@ -40,3 +40,8 @@ test "they stop at the last that isn't too large" {
   next = last.mul_int(2).add(convergents[convergents.size - 2].top)
   expect last.decimal().size == max_digits and next.decimal().size == max_digits + 1
 }
+
+test "the decimal points line up" {
+  expect report(first_of(13, 2), 13)
+    .contains("3/1          9.000000000000  13 - 4\n  4/1         16.0")
+}

@@ -95,11 +95,12 @@ fn Step.refute_period(self, claimed: Int?) -> Text {
 // Compares the step's number with a whole number, by squaring.
 fn Step.reason(self, whole: Surd) -> Text {
   bound = whole.whole.mul_int(@denominator).sub_int(@offset)
-  if bound.sign() <= 0 { return "as √{@n} > {bound}" }
+  if bound.sign() <= 0 { return "as √{@n} is positive" }
 
   square = bound.mul(bound)
-  if square.sub_int(@n).negative { return "as √{@n} > {bound} ({bound}² is only {square})" }
-  "as √{@n} < {bound} ({bound}² is {square})"
+  (order, verb) = if square.sub_int(@n).negative { (">", "is only") } else { ("<", "is") }
+  if @number == 0 { return "as {bound}² {verb} {square}" }
+  "as √{@n} {order} {bound} ({bound}² {verb} {square})"
 }
 
 pub fn Step.clarify(self, misunderstanding: Misunderstanding) -> Text {

@@ -28,7 +28,10 @@ test "a wrong term is refuted by squaring" {
     == "Too small. (√7 + 2)/3 is above 1, as √7 > 1 (1² is only 1)."
 
   expect step.explain(:term_too_small, Surd.of(-2, 0, 1))
-    == "Too small. (√7 + 2)/3 is above -1, as √7 > -5."
+    == "Too small. (√7 + 2)/3 is above -1, as √7 is positive."
+
+  expect Step.of(seven, 0).explain(:term_too_large, Surd.of(3, 0, 1))
+    == "Too large. √7 is below 3, as 3² is 9."
 }
 
 test "a wrong leftover is shown as it was read" {
