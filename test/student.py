@@ -1,0 +1,77 @@
+#!/usr/bin/env python3
+"""A student who works whole lessons with the built program, in her own way.
+
+She holds a number as two fractions, a + b√n, and knows nothing of the tutor's recurrence. She
+writes each leftover in a different form, and tries every length up to the period.
+"""
+import math
+import os
+import re
+import subprocess
+from fractions import Fraction
+
+
+def whole_part(a, b, n):
+    scale = a.denominator * b.denominator
+    return (int(a * scale) + math.isqrt(int(b * scale) ** 2 * n)) // scale
+
+
+def expand(n):
+    """Returns each step's term and leftover, until a leftover comes back."""
+    a, b, steps, seen = Fraction(0), Fraction(1), [], set()
+    while True:
+        term = whole_part(a, b, n)
+        a -= term
+        steps.append((term, a, b))
+        if (a, b) in seen:
+            return steps
+        seen.add((a, b))
+        norm = a * a - b * b * n
+        a, b = a / norm, -b / norm
+
+
+def forms(a, b, n):
+    return [
+        f"(sqrt({n}) - {-a / b})/{1 / b}",
+        f"{a} + ({b})√{n}",
+        f"(√{4 * n} − {-2 * a / b}) ÷ {2 / b}",
+        f"({a * a - b * b * n})/({a} - {b}*r)",
+        f"sqrt({b * b * n}) + {a}",
+    ]
+
+
+def work(n, wrong_lengths):
+    steps = expand(n)
+    period = len(steps) - 1
+    lines = []
+    for number, (term, a, b) in enumerate(steps):
+        lines += [term, forms(a, b, n)[(n + number) % 5]]
+        if 0 < number < period:
+            lines.append("")
+    wrong = [length for length in range(1, period) if wrong_lengths]
+    lines += wrong + [period]
+
+    typed = "".join(f"{line}\n" for line in lines)
+    done = subprocess.run(
+        [os.environ["PROGRAM"], str(n)], input=typed, capture_output=True, encoding="utf-8", timeout=60
+    )
+    right = 2 * len(steps) + 1
+    assert f"Grade: {right} right out of {right + len(wrong)} " in done.stdout, n
+    assert f"Right. The period is {period}:" in done.stdout, n
+
+    rows = re.findall(r"^  (\d+)/(\d+) +(\d+)\.(\d+)…? +(\d+) ([+-]) ([\d/]+)$", done.stdout, re.M)
+    for top, bottom, whole, places, base, sign, gap in rows:
+        square = Fraction(int(top), int(bottom)) ** 2
+        assert square == int(base) + Fraction(sign + gap) and int(base) == n, n
+        assert int(whole + places) == math.floor(square * 10 ** len(places)), n
+    return done, len(rows), period
+
+
+for n in [*range(2, 140), 991, 999_999_999_999_999_999, 999_999_998_000_000_002]:
+    if math.isqrt(n) ** 2 != n:
+        done, rows, period = work(n, wrong_lengths=True)
+        assert done.returncode == 0 and rows == max(period + 1, 8), n
+
+# This period has 12,352 terms, and the convergents outgrow their limit long before its end.
+done, rows, period = work(1_000_000_007, wrong_lengths=False)
+assert done.returncode == 1 and "too large to handle" in done.stderr and 1000 < rows < period
