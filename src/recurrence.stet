@@ -17,6 +17,7 @@ pub data PerfectSquare { root: Int }
 
 pub fn Root.of(n: Radicand) -> Root {
   claim if succeeds { result.n == n }
+  claim if fails PerfectSquare(square) { square.root * square.root == n }
 
   exact = isqrt.floor_root(big.Nat.from_u64(u64(n))).to_integer()
   floor = exact.to_int() else panic("a root is no larger than its square")
