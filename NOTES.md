@@ -16,3 +16,20 @@
    fool it.
 5. Python's integer square root is used only once squaring it and the next integer confirms it.
 6. All the arithmetic is exact. When numbers grow too large to handle, the tutor says so and stops.
+
+## Other rules that a user would notice
+- The period is given as a length. A list of terms isn't marked, and nor is the one repeating term
+  of a root such as √5. The tutor asks for the count.
+- The true period is accepted at any step from step 1 on, even before it has come around.
+- Saying that the pattern hasn't come around is never a slip. If it has, the tutor gives a nudge.
+- These aren't marked either: a decimal or plain fraction for a leftover, what has two readings
+  (`1/2√3`), a division by zero, brackets nested about 200 deep, and a root that's neither rational
+  nor a multiple of the lesson's, even in a product such as `√2·√3` for √6.
+- The grade is right answers out of right answers, slips and shown answers, rounded down to a whole
+  percent. Hints are counted, but cost nothing.
+- The convergents go as far as the student worked, and to at least eight once she has the period.
+  Their squares' decimals are cut off at 12 places, and never rounded.
+- A perfect square is explained, and the student picks again.
+- The end of the input is the same as `quit`. Both give the convergents so far and the grade, and
+  exit with 0.
+- A list of over 60 terms is shown as its first 20 and its last 20.
