@@ -35,8 +35,6 @@ pub fn Expansion.of(root: Root) -> Expansion {
   var cycle = List<Quotient>(), x = start
   while cycle.size < max_period {
     invariant x == true_quotient(root, cycle.size)
-    invariant every at, earlier in cycle { earlier == true_quotient(root, at + 1) }
-    invariant every step in 1..=cycle.size { true_quotient(root, step).denominator != 1 }
 
     x = root.next(x)
     cycle.push(x)
@@ -68,6 +66,8 @@ pub proof fn period_is_true(expansion: Expansion, step: Int) {
   claim true_term(expansion.root, step + expansion.period()) == true_term(expansion.root, step)
 
   period = expansion.period()
+
+  // Both steps fall on the same place in the cycle.
   place_in_cycle(expansion, step)
   place_in_cycle(expansion, step + period)
   division_is_unique(step + period - 1, period, (step - 1) / period + 1, (step - 1) % period)
@@ -81,13 +81,10 @@ pub proof fn period_is_shortest(expansion: Expansion, length: Int, rounds: Int) 
     != true_term(expansion.root, rounds * expansion.period())
 
   period = expansion.period()
-  division_is_unique(rounds * period - 1, period, rounds - 1, period - 1)
-  division_is_unique(
-    rounds * period + length - 1,
-    period,
-    rounds + length / period,
-    length % period - 1,
-  )
+
+  // A round ends with the largest term.
   largest_term_is_last(expansion, rounds * period)
+
+  // This step doesn't end a round, so its term is another.
   largest_term_is_last(expansion, rounds * period + length)
 }

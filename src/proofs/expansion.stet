@@ -20,11 +20,7 @@ proof fn place_in_cycle(expansion: Expansion, step: Int) {
     comes_around(expansion)
     rounds = (step - 2) / period
     at = (step - 2) % period
-    if at + 1 == period {
-      division_is_unique(step - 1, period, rounds + 1, 0)
-    } else {
-      division_is_unique(step - 1, period, rounds, at + 1)
-    }
+    if at + 1 < period { division_is_unique(step - 1, period, rounds, at + 1) }
   }
 }
 

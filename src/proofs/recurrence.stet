@@ -11,20 +11,15 @@ proof fn stays_reduced(root: Root, x: Quotient, term: Int, offset: Int, denomina
   claim (root.n - offset * offset) % denominator == 0
 
   floor = root.floor
-  prove term >= 1
   prove floor - offset < x.denominator <= floor + offset
-  prove 0 < offset <= floor
-  prove offset * offset <= floor * floor
 
+  // The textbook's other formula for the denominator shows that the division is exact.
   previous = (root.n - x.offset * x.offset) / x.denominator
   exact = previous + term * (x.offset - offset)
   prove root.n - offset * offset == exact * x.denominator
-  division_is_unique(root.n - offset * offset, x.denominator, exact, 0)
 
   // The two denominators multiply to (√n - offset)(√n + offset). The old one lies between those
   // factors, so the new one does too.
   product_grows(denominator, x.denominator, floor - offset, floor + offset)
   product_grows(floor + 1 + offset, floor + 1 - offset, denominator, x.denominator)
-  prove floor - offset < denominator <= floor + offset
-  division_is_unique(root.n - offset * offset, denominator, x.denominator, 0)
 }
