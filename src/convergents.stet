@@ -27,9 +27,19 @@ pub spec fn Convergent.is_exact(self, root: Root, count: Int) -> Bool {
     and @top.value() * @top.value() == root.n * @bottom.value() * @bottom.value() + @gap.value()
 }
 
+// Whether the numerator that the first `count` terms come to has more than max_digits digits.
+pub spec fn is_too_large(root: Root, count: Int) -> Bool {
+  fraction(root, count).0 >= big.power(10, max_digits)
+}
+
 // Returns the first `count` convergents, or fewer if they grow too large.
 pub fn first(expansion: Expansion, count: Size) -> List<Convergent> {
   claim every at, convergent in result { convergent.is_exact(expansion.root, at + 1) }
+
+  // It stops short just where the next one is too large, and nowhere else.
+  claim result.size <= count
+  claim result.size == count or is_too_large(expansion.root, result.size + 1)
+  claim every at in 0..result.size { not is_too_large(expansion.root, at + 1) }
 
   too_large = Integer.from_int(10).pow(max_digits)
   var top = Integer.from_int(1), earlier_top = Integer.from_int(0)
@@ -40,6 +50,7 @@ pub fn first(expansion: Expansion, count: Size) -> List<Convergent> {
     invariant (top.value(), bottom.value()) == fraction(expansion.root, step)
     invariant (earlier_top.value(), earlier_bottom.value()) == fraction(expansion.root, step - 1)
     invariant every at, convergent in convergents { convergent.is_exact(expansion.root, at + 1) }
+    invariant every at in 0..step { not is_too_large(expansion.root, at + 1) }
 
     term = expansion.term(step)
     earlier_top = replace(edit top, top.mul_int(term).add(earlier_top))

@@ -49,6 +49,14 @@ fn teach(edit lesson: Lesson) {
 data ConvergentsTooLarge {}
 
 fn sum_up(lesson: Lesson) {
+  spec reached_too_large = any at in 0..lesson.terms_known() {
+    convergents.is_too_large(lesson.expansion.root, at + 1)
+  }
+
+  // It says that a convergent is too large just when one that the student reached really is.
+  claim if fails ConvergentsTooLarge(_) { reached_too_large }
+  claim if succeeds { not reached_too_large }
+
   fractions = convergents.first(lesson.expansion, lesson.terms_known())
   if not fractions.is_empty() {
     say("\n{convergents.report(fractions, lesson.expansion.root.n)}")
