@@ -1,5 +1,7 @@
 // Exact arithmetic on numbers of the form (whole + roots × √n) / denominator, of any size. A lesson
 // has just one n, which isn't a perfect square, so the operations that need it are given it.
+part proofs/surd
+
 import big { Integer }
 
 pub type Surd {
@@ -9,11 +11,51 @@ pub type Surd {
 }
   claim @denominator.value() > 0
 
-// Whether this is (whole + roots × √n) / denominator. Since √n is irrational, both parts have to
-// agree.
+// The number (whole + roots × √n) / denominator, in any terms. Claims do their arithmetic on these.
+pub spec data Value { whole: Int, roots: Int, denominator: Int }
+
+// Since √n is irrational, both parts have to agree.
+pub spec fn Value.equals(self, other: Value) -> Bool {
+  @whole * other.denominator == other.whole * @denominator
+    and @roots * other.denominator == other.roots * @denominator
+}
+
+pub spec fn Value.plus(self, other: Value) -> Value {
+  Value {
+    whole: @whole * other.denominator + other.whole * @denominator,
+    roots: @roots * other.denominator + other.roots * @denominator,
+    denominator: @denominator * other.denominator,
+  }
+}
+
+pub spec fn Value.times(self, other: Value, n: Int) -> Value {
+  Value {
+    whole: @whole * other.whole + @roots * other.roots * n,
+    roots: @whole * other.roots + @roots * other.whole,
+    denominator: @denominator * other.denominator,
+  }
+}
+
+pub spec fn Value.is_integer(self, k: Int) -> Bool { @roots == 0 and @whole == k * @denominator }
+
+// **Those are the rules of ordinary arithmetic.** Put any whole number in place of √n, and they add
+// and multiply the fractions that result.
+pub proof fn rules_are_ordinary(x: Value, y: Value, root: Int) {
+  x_top = x.whole + x.roots * root
+  y_top = y.whole + y.roots * root
+  sum = x.plus(y)
+  product = x.times(y, root * root)
+  claim sum.whole + sum.roots * root == x_top * y.denominator + y_top * x.denominator
+  claim product.whole + product.roots * root == x_top * y_top
+  claim sum.denominator == product.denominator == x.denominator * y.denominator
+}
+
+pub spec fn Surd.value(self) -> Value {
+  Value { whole: @whole.value(), roots: @roots.value(), denominator: @denominator.value() }
+}
+
 pub spec fn Surd.has_value(self, whole: Int, roots: Int, denominator: Int) -> Bool {
-  @whole.value() * denominator == whole * @denominator.value()
-    and @roots.value() * denominator == roots * @denominator.value()
+  @value().equals(Value { whole, roots, denominator })
 }
 
 pub fn Surd.equals(self, whole: Int, roots: Int, denominator: Int) -> Bool {
@@ -24,12 +66,15 @@ pub fn Surd.equals(self, whole: Int, roots: Int, denominator: Int) -> Bool {
 }
 
 pub fn Surd.of(whole: Int, roots: Int, denominator: Int) -> Surd {
+  claim result.has_value(whole, roots, denominator)
+
   Surd.reduced(Integer.from_int(whole), Integer.from_int(roots), Integer.from_int(denominator))
 }
 
 // Puts a number in lowest terms, which keeps a long calculation's numbers small.
 pub fn Surd.reduced(whole: Integer, roots: Integer, denominator: Integer) -> Surd {
   require not denominator.is_zero()
+  claim result.has_value(whole.value(), roots.value(), denominator.value())
 
   divisor = whole.magnitude.gcd(roots.magnitude).gcd(denominator.magnitude)
   common = Integer.from_sign_and_magnitude(denominator.negative, divisor)
@@ -53,10 +98,14 @@ pub fn Surd.is_rational(self) -> Bool { @roots.is_zero() }
 pub fn Surd.is_whole(self) -> Bool { @is_rational() and @denominator.to_int() == 1 }
 
 pub fn Surd.neg(self) -> Surd {
+  claim @value().plus(result.value()).is_integer(0)
+
   Surd { whole: @whole.neg(), roots: @roots.neg(), denominator: @denominator }
 }
 
 pub fn Surd.add(self, other: Surd) -> Surd {
+  claim result.value().equals(@value().plus(other.value()))
+
   Surd.reduced(
     @whole.mul(other.denominator).add(other.whole.mul(@denominator)),
     @roots.mul(other.denominator).add(other.roots.mul(@denominator)),
@@ -65,6 +114,8 @@ pub fn Surd.add(self, other: Surd) -> Surd {
 }
 
 pub fn Surd.mul(self, other: Surd, n: Int) -> Surd {
+  claim result.value().equals(@value().times(other.value(), n))
+
   Surd.reduced(
     @whole.mul(other.whole).add(@roots.mul(other.roots).mul_int(n)),
     @whole.mul(other.roots).add(@roots.mul(other.whole)),
@@ -74,9 +125,13 @@ pub fn Surd.mul(self, other: Surd, n: Int) -> Surd {
 
 // Returns 1 over this number, or none if it's 0.
 pub fn Surd.flipped(self, n: Int) -> Surd? {
+  claim if result is some(inverse) { @value().times(inverse.value(), n).is_integer(1) }
+
   norm = @whole.mul(@whole).sub(@roots.mul(@roots).mul_int(n))
   if norm.is_zero() { return none }
-  Surd.reduced(@whole.mul(@denominator), @roots.mul(@denominator).neg(), norm)
+  flipped = Surd.reduced(@whole.mul(@denominator), @roots.mul(@denominator).neg(), norm)
+  proof conjugate_flips(@value(), flipped.value(), n, norm.value())
+  flipped
 }
 
 // Writes the number as a textbook would, as in (√7 - 1)/3.
