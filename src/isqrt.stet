@@ -23,6 +23,31 @@ pub fn floor_root(n: big.Nat) -> big.Nat {
 
 pub spec fn is_floor_root(root: Int, n: Int) -> Bool { root * root <= n < (root + 1) * (root + 1) }
 
+// **A root that isn't whole isn't a fraction either.** If it were top/bottom, multiplying both by
+// the root's fractional part would give a fraction with a smaller bottom, and so on forever.
+pub proof fn root_is_irrational(n: Int, floor: Int, top: Int, bottom: Int) {
+  require floor >= 0, is_floor_root(floor, n), floor * floor != n
+  claim top * top != n * bottom * bottom or bottom == 0
+  decreases max(bottom, -bottom)
+
+  p = max(top, -top)
+  q = max(bottom, -bottom)
+  if q > 0 and p * p == n * q * q {
+    mul_monotonic(floor * floor + 1, n, q * q)
+    product_grows(p, p, floor * q, floor * q)
+    prove floor * q < p
+
+    mul_monotonic(n + 1, (floor + 1) * (floor + 1), q * q)
+    product_grows((floor + 1) * q, (floor + 1) * q, p, p)
+    prove p < (floor + 1) * q
+
+    (smaller_top, smaller_bottom) = (n * q - floor * p, p - floor * q)
+    big.multiply_both_sides(floor * floor - n, p * p, n * q * q)
+    prove smaller_top * smaller_top == n * smaller_bottom * smaller_bottom
+    root_is_irrational(n, floor, smaller_top, smaller_bottom)
+  }
+}
+
 fn confirms(root: big.Nat, n: big.Nat) -> Bool {
   claim result == is_floor_root(root.value(), n.value())
 

@@ -3,6 +3,8 @@
 part proofs/surd
 
 import big { Integer }
+import ./isqrt
+import ./recurrence { Root }
 
 pub type Surd {
   pub readonly whole: Integer,
@@ -126,6 +128,17 @@ pub fn Surd.mul(self, other: Surd, n: Int) -> Surd {
 // Returns 1 over this number, or none if it's 0.
 pub fn Surd.flipped(self, n: Int) -> Surd? {
   claim if result is some(inverse) { @value().times(inverse.value(), n).is_integer(1) }
+  claim every root: Root {
+    if root.n == n { (result is none) == @value().is_integer(0) }
+  }
+
+  prove every root: Root {
+    if root.n == n and @whole.value() * @whole.value() == n * @roots.value() * @roots.value() {
+      @roots.value() == 0
+    }
+  } by {
+    isqrt.root_is_irrational(n, root.floor, @whole.value(), @roots.value())
+  }
 
   norm = @whole.mul(@whole).sub(@roots.mul(@roots).mul_int(n))
   if norm.is_zero() { return none }
