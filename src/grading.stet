@@ -50,8 +50,8 @@ pub fn judge(answer: Surd, question: Question, expansion: Expansion, step: Size)
 
 fn judge_term(answer: Surd, term: Int) -> Verdict {
   if answer.equals(term, 0, 1) { return :right }
-  if not answer.is_whole() { return :wrong(:term_not_whole) }
-  :wrong(if answer.whole.sub_int(term).negative { :term_too_small } else { :term_too_large })
+  whole = answer.to_whole() else return :wrong(:term_not_whole)
+  :wrong(if whole.sub_int(term).negative { :term_too_small } else { :term_too_large })
 }
 
 fn judge_leftover(answer: Surd, expansion: Expansion, step: Size) -> Verdict {
@@ -62,7 +62,7 @@ fn judge_leftover(answer: Surd, expansion: Expansion, step: Size) -> Verdict {
   // This can't be marked right, since a lost sign sometimes gives the same number, as for √2.
   next = expansion.quotient(step + 1)
   if answer.equals(next.offset, 1, next.denominator) { return :not_counted(:already_flipped) }
-  if answer.is_rational() and not answer.is_whole() { return :not_counted(:approximated) }
+  if answer.is_rational() and answer.to_whole() is none { return :not_counted(:approximated) }
   :wrong(leftover_slip(answer, x.offset, x.denominator, term))
 }
 
@@ -84,7 +84,8 @@ fn leftover_slip(answer: Surd, offset: Int, denominator: Int, term: Int) -> Slip
 // The verdict is the same at every step, so a student who sees the period early is right too.
 fn judge_period(answer: Surd, expansion: Expansion) -> Verdict {
   if answer.equals(expansion.period(), 0, 1) { return :right }
-  if not answer.is_whole() or answer.whole.sign() <= 0 { return :not_counted(:not_a_count) }
+  length = answer.to_whole() else return :not_counted(:not_a_count)
+  if length.sign() <= 0 { return :not_counted(:not_a_count) }
 
   // √5 is [2; 4, 4, 4, …], so "the period is 4" may be a true statement about its one term.
   if expansion.period() == 1 and answer.equals(expansion.term(1), 0, 1) {
@@ -92,6 +93,6 @@ fn judge_period(answer: Surd, expansion: Expansion) -> Verdict {
   }
 
   period = big.Integer.from_int(expansion.period())
-  rounds = answer.whole.div_rem_floor(period) else panic("a period has at least one term")
+  rounds = length.div_rem_floor(period) else panic("a period has at least one term")
   :wrong(if rounds.remainder.is_zero() { :period_not_shortest } else { :period_false })
 }

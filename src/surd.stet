@@ -40,6 +40,10 @@ pub spec fn Value.times(self, other: Value, n: Int) -> Value {
 
 pub spec fn Value.is_integer(self, k: Int) -> Bool { @roots == 0 and @whole == k * @denominator }
 
+pub spec fn Value.is_whole(self) -> Bool {
+  @roots == 0 and @denominator != 0 and @whole % @denominator == 0
+}
+
 // **Those are the rules of ordinary arithmetic.** Put any whole number in place of √n, and they add
 // and multiply the fractions that result.
 pub proof fn rules_are_ordinary(x: Value, y: Value, root: Int) {
@@ -95,9 +99,22 @@ fn divide_exactly(n: Integer, divisor: Integer) -> Integer {
   division.quotient
 }
 
-pub fn Surd.is_rational(self) -> Bool { @roots.is_zero() }
+pub fn Surd.is_rational(self) -> Bool {
+  claim result == (@roots.value() == 0)
 
-pub fn Surd.is_whole(self) -> Bool { @is_rational() and @denominator.to_int() == 1 }
+  @roots.is_zero()
+}
+
+// This divides, so that no verdict depends on a number being in lowest terms. Those are only
+// tested, as the gcd that finds them is.
+pub fn Surd.to_whole(self) -> Integer? {
+  claim if result is some(k) { @value().is_integer(k.value()) }
+  claim (result is not none) == @value().is_whole()
+
+  if not @is_rational() { return none }
+  division = @whole.div_rem_floor(@denominator) else panic("a denominator is positive")
+  if division.remainder.is_zero() { division.quotient } else { none }
+}
 
 pub fn Surd.neg(self) -> Surd {
   claim @value().plus(result.value()).is_integer(0)

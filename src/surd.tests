@@ -12,6 +12,29 @@ test "lowest terms keep the value" (parts: Parts) {
   expect parts.surd().equals(parts.whole, parts.roots, parts.denominator)
 }
 
+test "lowest terms have no common factor" (parts: Parts, scale: u8) {
+  factor = Int(scale) + 1
+  x = Surd.of(factor * parts.whole, factor * parts.roots, factor * parts.denominator)
+  for k in 2..=factor {
+    expect not [x.whole, x.roots, x.denominator].all(part => divides(k, part))
+  }
+
+  expect x == parts.surd()
+}
+
+fn divides(k: Int, part: Integer) -> Bool { part.to_int() is some(n) and n % k == 0 }
+
+test "a whole number is one in any terms" {
+  six_halves = Surd {
+    whole: Integer.from_int(-6),
+    roots: Integer.from_int(0),
+    denominator: Integer.from_int(2),
+  }
+
+  expect six_halves.to_whole() == Integer.from_int(-3)
+  expect each(Surd.of(-7, 0, 2), Surd.of(6, 2, 2)).to_whole() is none
+}
+
 test "sums and products agree with floats" (a: Parts, b: Parts) {
   x = a.surd()
   y = b.surd()

@@ -1,4 +1,5 @@
 // What the tutor says about a step, and about the period.
+import big { Integer }
 import ./expansion { Expansion }
 import ./grading { Misunderstanding, Slip }
 import ./notation { Unreadable }
@@ -50,10 +51,10 @@ pub fn Step.explain(self, slip: Slip, answer: Surd) -> Text {
   typed = answer.text(@n)
   match slip {
     :term_not_whole => "A term is a whole number: {@quotient()} rounded down."
-    :term_too_large => "Too large. {@quotient()} is below {typed}, {@reason(answer)}."
+    :term_too_large => "Too large. {@quotient()} is below {typed}, {@reason(whole_number(answer))}."
     :term_too_small => {
-      above = answer.add(Surd.of(1, 0, 1))
-      "Too small. {@quotient()} is above {above.text(@n)}, {@reason(above)}."
+      above = whole_number(answer).add_int(1)
+      "Too small. {@quotient()} is above {above}, {@reason(above)}."
     }
     :nothing_subtracted => "That's the number you started with. Take the term {@term} away."
     :term_added => "You added the term {@term}. Take it away instead."
@@ -69,8 +70,12 @@ pub fn Step.explain(self, slip: Slip, answer: Surd) -> Text {
     :wrong_leftover => "I read {typed}, which isn't {@quotient()} - {@term}."
     :period_not_shortest =>
       "The terms do repeat every {typed}, but they repeat sooner than that too."
-    :period_false => @refute_period(answer.whole.to_int())
+    :period_false => @refute_period(whole_number(answer).to_int())
   }
+}
+
+fn whole_number(answer: Surd) -> Integer {
+  answer.to_whole() else panic("only a whole number makes this slip")
 }
 
 // Shows that a length isn't a period, from the steps that the student has done if they're enough.
@@ -93,8 +98,8 @@ fn Step.refute_period(self, claimed: Int?) -> Text {
 }
 
 // Compares the step's number with a whole number, by squaring.
-fn Step.reason(self, whole: Surd) -> Text {
-  bound = whole.whole.mul_int(@denominator).sub_int(@offset)
+fn Step.reason(self, whole: Integer) -> Text {
+  bound = whole.mul_int(@denominator).sub_int(@offset)
   if bound.sign() <= 0 { return "as √{@n} is positive" }
 
   square = bound.mul(bound)
