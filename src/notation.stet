@@ -1,9 +1,11 @@
 // Reads what a student types, such as (sqrt(7) - 1)/3, and works out its exact value. It refuses
 // whatever has two readings, since a wrong guess would mark a correct answer wrong.
-import big { Integer }
+part proofs/notation
+
+import big { Integer, Nat }
 import scan
 import ./isqrt
-import ./surd { Surd }
+import ./surd { Surd, Value }
 
 pub type Unreadable = syntax | ambiguous | divides_by_zero | unrelated_root | too_deep
 
@@ -100,24 +102,75 @@ fn Parser.atom(edit self) -> Surd {
 fn Parser.number(edit self) -> Surd {
   whole = @input.eat_while(digits)
   fraction = if @input.eat(".") { @input.eat_while(digits) } else { "" }
-  all = whole + fraction
-  top = Integer.parse_decimal(all, all.size) else fail Unreadable.syntax
-  Surd.reduced(top, Integer.from_int(0), Integer.from_int(10).pow(fraction.size))
+  decimal_value(whole + fraction, fraction.size) else fail Unreadable.syntax
+}
+
+// Returns the number that has these digits, with the last `places` of them after its point.
+fn decimal_value(all: Str, places: Size) -> Surd? {
+  claim if result is some(x) {
+    x.has_value(value_of_digits(all, 10), 0, big.power(10, places))
+  }
+
+  claim (result is not none) == (all.size > 0 and every c in all.bytes { '0' <= c <= '9' })
+
+  top = try Nat.parse_decimal(all, all.size)
+  Surd.reduced(top.to_integer(), Integer.from_int(0), Integer.from_int(10).pow(places))
+}
+
+spec fn is_root_of(x: Value, square: Value, n: Int) -> Bool {
+  x.denominator > 0 and x.whole >= 0 and x.roots >= 0 and x.times(x, n).equals(square)
 }
 
 // Takes a root that's rational, or a rational multiple of √n as √28 is of √7.
 fn square_root(square: Surd, n: Int) -> Surd {
-  if not square.is_rational() or square.whole.negative { fail Unreadable.unrelated_root }
+  claim if succeeds and n > 0 { is_root_of(result.value(), square.value(), n) }
+
+  // No root of either kind is refused.
+  claim if fails Unreadable(_) and n > 0 {
+    every x: Value {
+      if x.whole == 0 or x.roots == 0 { not is_root_of(x, square.value(), n) }
+    }
+  }
+
+  proof every_root_is_found(square.value(), n)
+  zero = Integer.from_int(0)
+  if not square.is_rational() or square.whole.compare(zero) < 0 { fail Unreadable.unrelated_root }
 
   // √(p/q) = √(pq)/q = √(pqn)/(qn) × √n
   product = square.whole.mul(square.denominator)
-  zero = Integer.from_int(0)
-  if exact_root(product) is some(root) { return Surd.reduced(root, zero, square.denominator) }
+  if exact_root(product) is some(root) {
+    rational = Surd.reduced(root, zero, square.denominator)
+    proof rational_root(rational.value(), square.value(), n, root.value())
+    return rational
+  }
+
   root = exact_root(product.mul_int(n)) else fail Unreadable.unrelated_root
-  Surd.reduced(zero, root, square.denominator.mul_int(n))
+  multiple = Surd.reduced(zero, root, square.denominator.mul_int(n))
+  proof if n > 0 {
+    multiple_root(multiple.value(), square.value(), n, root.value())
+  }
+
+  multiple
+}
+
+// Whether k is the square of some fraction.
+spec fn has_rational_root(k: Int) -> Bool {
+  any x: Value {
+    x.denominator != 0 and x.whole * x.whole == k * x.denominator * x.denominator
+  }
 }
 
 fn exact_root(square: Integer) -> Integer? {
+  claim if succeeds and result is some(found) {
+    found.value() >= 0 and found.value() * found.value() == square.value()
+  }
+
+  claim if succeeds and result is none and square.value() >= 0 {
+    not has_rational_root(square.value())
+  }
+
   root = isqrt.floor_root(square.magnitude).to_integer()
-  if root.mul(root) == square { root } else { none }
+  if root.mul(root).compare(square) == 0 { return root }
+  proof if square.value() >= 0 { no_rational_root(square.value(), root.value()) }
+  none
 }

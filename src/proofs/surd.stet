@@ -20,7 +20,7 @@ proof fn conjugate_flips(x: Value, flipped: Value, n: Int, norm: Int) {
   cancel(norm, a * d + b * c, 0)
 }
 
-proof fn cancel(factor: Int, a: Int, b: Int) {
+pub proof fn cancel(factor: Int, a: Int, b: Int) {
   require factor != 0, factor * a == factor * b
   claim a == b
 }
