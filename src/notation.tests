@@ -51,6 +51,135 @@ test "what the tutor writes, it reads back" (whole: Int, roots: Int, denominator
   expect read(Surd.of(whole, roots, denominator).text(12), 12).equals(whole, roots, denominator)
 }
 
+// What 6 and 2 come to with each symbol between them. This is written apart from `spellings`.
+test "each symbol means what it does in a book, and any other character is refused" {
+  for code in 0..0x3100 {
+    symbol = Char.of(u32(code)) else panic("these are all characters")
+    if symbol.is_digit() { continue }
+    typed = "6{symbol}2"
+    match symbol {
+      '+' => expect read(typed, 2).equals(8, 0, 1)
+      '-' | '−' | '–' => expect read(typed, 2).equals(4, 0, 1)
+      '*' | '×' | '·' => expect read(typed, 2).equals(12, 0, 1)
+      '/' | '÷' => expect read(typed, 2).equals(3, 0, 1)
+      '√' => expect read(typed, 2).equals(0, 6, 1)
+      '.' => expect read(typed, 2).equals(62, 0, 10)
+      else => expect read(typed, 2) fails :syntax
+    }
+  }
+}
+
+// A formula as a student thinks of it, with each choice of how to write it.
+type Formula =
+  | whole(u16)
+  | hundredths(u16)
+  | letter
+  | root(RootSign, u8)  // This is the root of 7 times a square.
+  | negated(Minus, Formula)
+  | sum(Formula, Formula)
+  | difference(Formula, Minus, Formula)
+  | product(Formula, Times, Formula)
+  | side_by_side(Formula, Formula)
+  | quotient(Formula, Over, Formula)
+  | bracketed(Bracket, Formula)
+  | spaced(Space, Formula)
+
+table RootSign | text: Str {
+  radical      | "√"
+  sqrt         | "sqrt"
+  capitals     | "SQRT "
+  root         | "Root"
+}
+
+table Minus | text: Str {
+  hyphen    | "-"
+  minus     | "−"
+  dash      | "–"
+}
+
+table Times | text: Str {
+  star      | "*"
+  cross     | "×"
+  dot       | "·"
+}
+
+table Over | text: Str {
+  slash    | "/"
+  obelus   | "÷"
+}
+
+table Space   | text: Str {
+  plain       | " "
+  tab         | "\t"
+  unbreakable | "\u{a0}"
+}
+
+table Bracket | open: Str | close: Str {
+  round       | "("       | ")"
+  square      | "["       | "]"
+  curly       | "\{"      | "}"
+}
+
+// Works out a formula about √7 by Surd's proved arithmetic, or returns none if it divides by zero.
+fn Formula.value(self) -> Surd? {
+  match self {
+    :whole(k) => Surd.of(k, 0, 1)
+    :hundredths(k) => Surd.of(k, 0, 100)
+    :letter => Surd.of(0, 1, 1)
+    :root(_, k) => Surd.of(0, k, 1)
+    :negated(_, x) => (try x.value()).neg()
+    :sum(x, y) => (try x.value()).add(try y.value())
+    :difference(x, _, y) => (try x.value()).add((try y.value()).neg())
+    :product(x, _, y) | :side_by_side(x, y) => (try x.value()).mul(try y.value(), 7)
+    :quotient(x, _, y) => (try x.value()).mul(try (try y.value()).flipped(7), 7)
+    :bracketed(_, x) | :spaced(_, x) => x.value()
+  }
+}
+
+// The places where a formula can stand. Each allows less than the last without brackets.
+type Place = anywhere | in_product | as_factor
+
+// Writes a formula with only the brackets that school rules call for in this place.
+fn Formula.text(self, place: Place) -> Text {
+  (text, tightest): (Text, Place) = match self {
+    :whole(k) => ("{k}", :as_factor)
+    :hundredths(k) => ("{k / 100}.{Int(k % 100).zero_pad(2)}", :as_factor)
+    :letter => ("r", :as_factor)
+    :root(sign, k) => ("{sign.text}{7 * Int(k) * Int(k)}", :as_factor)
+    :negated(sign, x) => ("{sign.text}{x.text(:as_factor)}", :as_factor)
+    :sum(x, y) => ("{x.text(:anywhere)}+{y.text(:in_product)}", :anywhere)
+    :difference(x, sign, y) => ("{x.text(:anywhere)}{sign.text}{y.text(:in_product)}", :anywhere)
+    :product(x, times, y) => ("{x.text(:in_product)}{times.text}{y.text(:as_factor)}", :in_product)
+    :side_by_side(x, y) => (beside(x, y), :in_product)
+    :quotient(x, over, y) => ("{x.text(:in_product)}{over.text}{y.text(:as_factor)}", :in_product)
+    :bracketed(bracket, x) => ("{bracket.open}{x.text(:anywhere)}{bracket.close}", :as_factor)
+    :spaced(space, x) => ("{space.text}{x.text(place)}{space.text}", :as_factor)
+  }
+
+  if Int(place) <= Int(tightest) { text } else { "({text})" }
+}
+
+// Writes a product with no sign, as in 2√7, 2r, 2(r - 1) or (r - 1)(r + 1).
+fn beside(x: Formula, y: Formula) -> Text {
+  left = if x is :whole(_) | :hundredths(_) | :root(_, _) {
+    x.text(:as_factor)
+  } else {
+    "({x.text(:anywhere)})"
+  }
+
+  right = if y is :letter | :root(_, _) { y.text(:as_factor) } else { "({y.text(:anywhere)})" }
+  left + right
+}
+
+test "a formula is read as its value, however it's written" (formula: Formula) {
+  typed = formula.text(:anywhere)
+  if formula.value() is some(value) {
+    expect read(typed, 7) == value
+  } else {
+    expect read(typed, 7) fails :divides_by_zero
+  }
+}
+
 table Piece | text: Str {
   one       | "1"
   zero      | "0"
