@@ -23,8 +23,8 @@
 - The true period is accepted at any step from step 1 on, even before it has come around.
 - Saying that the pattern hasn't come around is never a slip. If it has, the tutor gives a nudge.
 - These aren't marked either: a decimal or plain fraction for a leftover, what has two readings
-  (`1/2√3`), a division by zero, brackets nested about 200 deep, and a root that's neither rational
-  nor a multiple of the lesson's, even in a product such as `√2·√3` for √6.
+  (`1/2√3`, or `1 ÷ 2/3`), a division by zero, brackets nested about 200 deep, and a root that's
+  neither rational nor a multiple of the lesson's, even in a product such as `√2·√3` for √6.
 - The grade is right answers out of right answers, slips and shown answers, rounded down to a whole
   percent. Hints are counted, but cost nothing.
 - The convergents go as far as the student worked, and to at least eight once she has the period.

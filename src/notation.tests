@@ -46,6 +46,13 @@ test "what has no value, or two, is refused with the reason" {
   expect read(each("(", "√").repeat(1000), 7) fails :too_deep
 }
 
+// The first is (√7 - 1)/3 to a student, and a ninth of that if it's read from left to right.
+test "a fraction after ÷ needs brackets" {
+  expect read("2/3 ÷ (√7 + 1)/3", 7) fails :ambiguous
+  expect read(each("2/3 ÷ ((√7 + 1)/3)", "(√7 - 1)/6 ÷ 0.5", "(√7 - 1) ÷ 6 ÷ 0.5"), 7)
+    .equals(-1, 1, 3)
+}
+
 test "what the tutor writes, it reads back" (whole: Int, roots: Int, denominator: Int) {
   if denominator == 0 { return }
   expect read(Surd.of(whole, roots, denominator).text(12), 12).equals(whole, roots, denominator)
@@ -151,12 +158,18 @@ fn Formula.text(self, place: Place) -> Text {
     :difference(x, sign, y) => ("{x.text(:anywhere)}{sign.text}{y.text(:in_product)}", :anywhere)
     :product(x, times, y) => ("{x.text(:in_product)}{times.text}{y.text(:as_factor)}", :in_product)
     :side_by_side(x, y) => (beside(x, y), :in_product)
+    :quotient(x, :slash, y) if x.ends_with_obelus() =>
+      ("{x.text(:as_factor)}/{y.text(:as_factor)}", :in_product)
     :quotient(x, over, y) => ("{x.text(:in_product)}{over.text}{y.text(:as_factor)}", :in_product)
     :bracketed(bracket, x) => ("{bracket.open}{x.text(:anywhere)}{bracket.close}", :as_factor)
     :spaced(space, x) => ("{space.text}{x.text(place)}{space.text}", :as_factor)
   }
 
   if Int(place) <= Int(tightest) { text } else { "({text})" }
+}
+
+fn Formula.ends_with_obelus(self) -> Bool {
+  if self is :spaced(_, x) { x.ends_with_obelus() } else { self is :quotient(_, :obelus, _) }
 }
 
 // Writes a product with no sign, as in 2√7, 2r, 2(r - 1) or (r - 1)(r + 1).
