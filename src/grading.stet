@@ -76,9 +76,17 @@ fn leftover_slip(answer: Surd, offset: Int, denominator: Int, term: Int) -> Slip
   if answer.equals(-left, -1, denominator) { return :subtracted_backward }
   if answer.equals(-left, 1, denominator) { return :sign_lost }
   if answer.equals(left, denominator, denominator) { return :brackets_missing }
-  if answer.whole == answer.roots.mul_int(left) { return :wrong_denominator }
+  if has_numerator(answer, left) { return :wrong_denominator }
   if answer.denominator == answer.roots.mul_int(denominator) { return :wrong_numerator }
   :wrong_leftover
+}
+
+// Whether the answer is √n + offset over some positive whole number.
+fn has_numerator(answer: Surd, offset: Int) -> Bool {
+  division = answer.denominator.div_rem_floor(answer.roots) else return false
+  division.remainder.is_zero()
+    and division.quotient.compare(big.Integer.from_int(0)) > 0
+    and answer.whole.compare(answer.roots.mul_int(offset)) == 0
 }
 
 // The verdict is the same at every step, so a student who sees the period early is right too.

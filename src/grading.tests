@@ -26,6 +26,11 @@ test "each slip in a leftover is told apart" {
   expect verdict(7, 1, :leftover, "(r-4)/5") == :wrong(:wrong_leftover)
 }
 
+test "the denominator isn't blamed when the numerator is wrong" {
+  expect verdict(7, 1, :leftover, each("2(r-1)/3", "(1-r)/2")) == :wrong(:wrong_leftover)
+  expect verdict(7, 0, :leftover, "2r - 4") == :wrong(:wrong_leftover)
+}
+
 test "a decimal or a flipped leftover is neither right nor wrong" {
   expect verdict(7, 0, :leftover, "0.6457513110645906") == :not_counted(:approximated)
   expect verdict(7, 0, :leftover, each("(r+2)/3", "1/(r-2)")) == :not_counted(:already_flipped)
