@@ -73,6 +73,25 @@ pub proof fn period_is_true(expansion: Expansion, step: Int) {
   division_is_unique(step + period - 1, period, (step - 1) / period + 1, (step - 1) % period)
 }
 
+// Whether every term after the first comes back this many steps later.
+pub spec fn repeats_every(root: Root, length: Int) -> Bool {
+  every step: Int {
+    if step >= 1 { true_term(root, step + length) == true_term(root, step) }
+  }
+}
+
+// **The terms repeat every so many steps just when that's a multiple of the period.**
+pub proof fn multiples_repeat(expansion: Expansion, length: Int) {
+  require length >= 1
+  claim repeats_every(expansion.root, length) == (length % expansion.period() == 0)
+
+  if length % expansion.period() == 0 {
+    prove repeats_every(expansion.root, length) by { whole_rounds_repeat(expansion, length) }
+  } else {
+    period_is_shortest(expansion, length, 1)
+  }
+}
+
 // **No other length works,** apart from the period's multiples. Any other is broken at the end of
 // each round, so it doesn't even settle in later.
 pub proof fn period_is_shortest(expansion: Expansion, length: Int, rounds: Int) {

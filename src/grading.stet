@@ -1,8 +1,9 @@
 // Decides whether an answer is right, and if it isn't, where it went wrong. Only its value counts,
 // and never the way that it was written.
 import big
-import ./expansion { Expansion, true_quotient, true_term }
-import ./surd { Surd }
+import ./expansion { Expansion, multiples_repeat, repeats_every, true_quotient, true_term }
+import ./recurrence { compare_with_term, is_below_root }
+import ./surd { Surd, Value }
 
 pub type Question = term | leftover | period
 
@@ -38,23 +39,110 @@ pub spec fn is_correct(answer: Surd, question: Question, expansion: Expansion, s
   }
 }
 
+// Whether what the tutor says of this slip is a fact.
+pub spec fn Slip.is_true_of(self, answer: Value, expansion: Expansion, step: Int) -> Bool {
+  root = expansion.root
+  x = true_quotient(root, step)
+  term = true_term(root, step)
+  number = Value { whole: x.offset, roots: 1, denominator: x.denominator }
+  leftover = number.plus(Value.of_integer(-term))
+  k = answer.integer()
+  match self {
+    :term_not_whole => not answer.is_whole()
+    :term_too_large => answer.is_whole() and not is_below_root(k * x.denominator - x.offset, root.n)
+    :term_too_small =>
+      answer.is_whole() and is_below_root((k + 1) * x.denominator - x.offset, root.n)
+    :nothing_subtracted => answer.equals(number)
+    :term_added => answer.equals(number.plus(Value.of_integer(term)))
+    :term_not_scaled => answer.equals(Value { ..number, whole: number.whole - term })
+    :subtracted_backward => answer.plus(leftover).is_integer(0)
+    :sign_lost => answer.equals(Value { ..leftover, whole: -leftover.whole })
+    :brackets_missing => answer.equals(Value { ..leftover, roots: leftover.denominator })
+    :root_lost => answer.roots == 0
+    :wrong_denominator => answer.roots > 0
+      and answer.denominator % answer.roots == 0
+      and answer.whole == answer.roots * leftover.whole
+      and answer.denominator != answer.roots * leftover.denominator
+    :wrong_numerator => answer.roots * leftover.denominator == answer.denominator
+      and answer.whole * leftover.denominator != leftover.whole * answer.denominator
+    :wrong_leftover => not answer.equals(leftover)
+    :period_not_shortest => answer.is_whole() and k > expansion.period() and repeats_every(root, k)
+    :period_false => answer.is_whole() and k >= 1 and not repeats_every(root, k)
+  }
+}
+
+pub spec fn Slip.question(self) -> Question {
+  match self {
+    :term_not_whole | :term_too_large | :term_too_small => :term
+    :period_not_shortest | :period_false => :period
+    else => :leftover
+  }
+}
+
+// Whether an answer is one of the few kinds that NOTES.md lets off.
+pub spec fn Misunderstanding.is_true_of(
+  self,
+  answer: Value,
+  question: Question,
+  expansion: Expansion,
+  step: Int,
+) -> Bool {
+  next = true_quotient(expansion.root, step + 1)
+  match self {
+    :approximated => question == :leftover and answer.roots == 0 and not answer.is_whole()
+    :already_flipped => question == :leftover
+      and answer.equals(Value { whole: next.offset, roots: 1, denominator: next.denominator })
+    :not_a_count => question == :period and not (answer.is_whole() and answer.integer() >= 1)
+    :term_for_length => question == :period
+      and expansion.period() == 1
+      and answer.is_integer(true_term(expansion.root, 1))
+  }
+}
+
+pub spec fn Verdict.is_true_of(
+  self,
+  answer: Surd,
+  question: Question,
+  expansion: Expansion,
+  step: Int,
+) -> Bool {
+  match self {
+    :right => is_correct(answer, question, expansion, step)
+    :wrong(slip) => slip.question() == question and slip.is_true_of(answer.value(), expansion, step)
+    :not_counted(reason) => reason.is_true_of(answer.value(), question, expansion, step)
+  }
+}
+
 pub fn judge(answer: Surd, question: Question, expansion: Expansion, step: Size) -> Verdict {
   claim (result is :right) == is_correct(answer, question, expansion, step)
+  claim result.is_true_of(answer, question, expansion, step)
 
   match question {
-    :term => judge_term(answer, expansion.term(step))
+    :term => judge_term(answer, expansion, step)
     :leftover => judge_leftover(answer, expansion, step)
     :period => judge_period(answer, expansion)
   }
 }
 
-fn judge_term(answer: Surd, term: Int) -> Verdict {
+fn judge_term(answer: Surd, expansion: Expansion, step: Size) -> Verdict {
+  claim result is :right or not is_correct(answer, :term, expansion, step)
+  claim result.is_true_of(answer, :term, expansion, step)
+
+  term = expansion.term(step)
   if answer.equals(term, 0, 1) { return :right }
   whole = answer.to_whole() else return :wrong(:term_not_whole)
-  :wrong(if whole.sub_int(term).negative { :term_too_small } else { :term_too_large })
+  spec x = true_quotient(expansion.root, step)
+  proof compare_with_term(whole.value(), term, x, expansion.root.n)
+  proof compare_with_term(whole.value() + 1, term, x, expansion.root.n)
+  :wrong(
+    if whole.compare(big.Integer.from_int(term)) < 0 { :term_too_small } else { :term_too_large }
+  )
 }
 
 fn judge_leftover(answer: Surd, expansion: Expansion, step: Size) -> Verdict {
+  claim result is :right or not is_correct(answer, :leftover, expansion, step)
+  claim result.is_true_of(answer, :leftover, expansion, step)
+
   x = expansion.quotient(step)
   term = expansion.term(step)
   if answer.equals(x.offset - term * x.denominator, 1, x.denominator) { return :right }
@@ -77,7 +165,7 @@ fn leftover_slip(answer: Surd, offset: Int, denominator: Int, term: Int) -> Slip
   if answer.equals(-left, 1, denominator) { return :sign_lost }
   if answer.equals(left, denominator, denominator) { return :brackets_missing }
   if has_numerator(answer, left) { return :wrong_denominator }
-  if answer.denominator == answer.roots.mul_int(denominator) { return :wrong_numerator }
+  if answer.denominator.compare(answer.roots.mul_int(denominator)) == 0 { return :wrong_numerator }
   :wrong_leftover
 }
 
@@ -91,9 +179,14 @@ fn has_numerator(answer: Surd, offset: Int) -> Bool {
 
 // The verdict is the same at every step, so a student who sees the period early is right too.
 fn judge_period(answer: Surd, expansion: Expansion) -> Verdict {
+  claim every step: Int {
+    (result is :right) == is_correct(answer, :period, expansion, step)
+      and result.is_true_of(answer, :period, expansion, step)
+  }
+
   if answer.equals(expansion.period(), 0, 1) { return :right }
   length = answer.to_whole() else return :not_counted(:not_a_count)
-  if length.sign() <= 0 { return :not_counted(:not_a_count) }
+  if length.compare(big.Integer.from_int(0)) <= 0 { return :not_counted(:not_a_count) }
 
   // √5 is [2; 4, 4, 4, …], so "the period is 4" may be a true statement about its one term.
   if expansion.period() == 1 and answer.equals(expansion.term(1), 0, 1) {
@@ -102,5 +195,6 @@ fn judge_period(answer: Surd, expansion: Expansion) -> Verdict {
 
   period = big.Integer.from_int(expansion.period())
   rounds = length.div_rem_floor(period) else panic("a period has at least one term")
+  proof multiples_repeat(expansion, length.value())
   :wrong(if rounds.remainder.is_zero() { :period_not_shortest } else { :period_false })
 }

@@ -38,10 +38,17 @@ pub spec fn Value.times(self, other: Value, n: Int) -> Value {
   }
 }
 
+pub spec fn Value.of_integer(k: Int) -> Value { Value { whole: k, roots: 0, denominator: 1 } }
+
 pub spec fn Value.is_integer(self, k: Int) -> Bool { @roots == 0 and @whole == k * @denominator }
 
 pub spec fn Value.is_whole(self) -> Bool {
   @roots == 0 and @denominator != 0 and @whole % @denominator == 0
+}
+
+// The number that this is, if it's whole.
+pub spec fn Value.integer(self) -> Int {
+  if @is_whole() { @whole / @denominator } else { 0 }
 }
 
 // **Those are the rules of ordinary arithmetic.** Put any whole number in place of √n, and they add
@@ -108,7 +115,10 @@ pub fn Surd.is_rational(self) -> Bool {
 // This divides, so that no verdict depends on a number being in lowest terms. Those are only
 // tested, as the gcd that finds them is.
 pub fn Surd.to_whole(self) -> Integer? {
-  claim if result is some(k) { @value().is_integer(k.value()) }
+  claim if result is some(k) {
+    @value().is_integer(k.value()) and k.value() == @value().integer()
+  }
+
   claim (result is not none) == @value().is_whole()
 
   if not @is_rational() { return none }

@@ -35,3 +35,22 @@ proof fn largest_term_is_last(expansion: Expansion, step: Int) {
   prove (x.denominator == 1) == ((step - 1) % expansion.period() == expansion.period() - 1)
   quotient_bound(expansion.root.floor + x.offset, x.denominator, 2 * expansion.root.floor)
 }
+
+proof fn whole_rounds_repeat(expansion: Expansion, length: Int) {
+  require length >= 1, length % expansion.period() == 0
+  claim every step: Int {
+    if step >= 1 {
+      true_term(expansion.root, step + length) == true_term(expansion.root, step)
+    }
+  } by {
+    period = expansion.period()
+    place_in_cycle(expansion, step)
+    place_in_cycle(expansion, step + length)
+    division_is_unique(
+      step + length - 1,
+      period,
+      (step - 1) / period + length / period,
+      (step - 1) % period,
+    )
+  }
+}

@@ -23,3 +23,20 @@ proof fn stays_reduced(root: Root, x: Quotient, term: Int, offset: Int, denomina
   product_grows(denominator, x.denominator, floor - offset, floor + offset)
   product_grows(floor + 1 + offset, floor + 1 - offset, denominator, x.denominator)
 }
+
+// A whole number is below x just when it's at most x's whole part.
+pub proof fn compare_with_term(k: Int, term: Int, x: Quotient, n: Int) {
+  require is_whole_part(term, x, n)
+  claim is_below_root(k * x.denominator - x.offset, n) == (k <= term)
+
+  bound = k * x.denominator - x.offset
+  low = term * x.denominator - x.offset
+  high = (term + 1) * x.denominator - x.offset
+  if k <= term {
+    mul_monotonic(k, term, x.denominator)
+    product_grows(bound, bound, low, low)
+  } else {
+    mul_monotonic(term + 1, k, x.denominator)
+    product_grows(high, high, bound, bound)
+  }
+}
