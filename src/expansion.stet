@@ -16,6 +16,12 @@ pub spec fn true_quotient(root: Root, step: Int) -> Quotient {
 
 pub spec fn true_term(root: Root, step: Int) -> Int { root.term(true_quotient(root, step)) }
 
+// The offset and the denominator of what's left once a step's term is taken away.
+pub spec fn true_leftover(root: Root, step: Int) -> (Int, Int) {
+  x = true_quotient(root, step)
+  (x.offset - true_term(root, step) * x.denominator, x.denominator)
+}
+
 // The cycle holds the quotients of steps 1 and on, as far as the first whose denominator is 1.
 pub type Expansion { pub readonly root: Root, cycle: List<Quotient> }
   claim 1 <= @cycle.size <= max_period
@@ -58,6 +64,24 @@ pub fn Expansion.term(self, step: Size) -> Int {
   claim result == true_term(@root, step)
 
   @root.term(@quotient(step))
+}
+
+// Whether a leftover has come up for the second time, by the end of this step.
+pub fn Expansion.has_come_around(self, step: Size) -> Bool {
+  claim if result {
+    @period() <= step and true_leftover(@root, @period()) == true_leftover(@root, 0)
+  }
+
+  claim every later in 0..=step {
+    every earlier in 0..later {
+      if not result { true_leftover(@root, earlier) != true_leftover(@root, later) }
+    }
+  } by {
+    leftovers_differ(self, earlier, later)
+  }
+
+  proof first_leftover_returns(self, @period())
+  step >= @period()
 }
 
 // **The period is true.** Every term after the first comes back one period later, forever.
@@ -106,4 +130,27 @@ pub proof fn period_is_shortest(expansion: Expansion, length: Int, rounds: Int) 
 
   // This step doesn't end a round, so its term is another.
   largest_term_is_last(expansion, rounds * period + length)
+}
+
+// **Step 0's leftover comes back at the end of each round,** and at no other step.
+pub proof fn first_leftover_returns(expansion: Expansion, step: Int) {
+  require step >= 1
+  claim (true_leftover(expansion.root, step) == true_leftover(expansion.root, 0))
+    == (step % expansion.period() == 0)
+
+  period = expansion.period()
+  place_in_cycle(expansion, step)
+  x = true_quotient(expansion.root, step)
+  prove (x.denominator == 1) == ((step - 1) % period == period - 1)
+  prove ((step - 1) % period == period - 1) == (step % period == 0) by {
+    rounds = (step - 1) / period
+    at = (step - 1) % period
+    if at + 1 < period {
+      division_is_unique(step, period, rounds, at + 1)
+    } else {
+      division_is_unique(step, period, rounds + 1, 0)
+    }
+  }
+
+  prove if x.denominator == 1 { x.offset == expansion.root.floor }
 }

@@ -28,8 +28,11 @@ pub fn working(question: Question, step: Step) -> Text {
       "Tidy up {over(top, step)}."
     }
     :period => {
+      if not step.expansion.has_come_around(step.number) {
+        return "No leftover has come back yet, so keep going."
+      }
+
       period = step.expansion.period()
-      if step.number < period { return "No leftover has come back yet, so keep going." }
       "Step {period} left what step 0 did. Count the terms from step 1 to step {period}."
     }
   }

@@ -146,7 +146,7 @@ fn Lesson.move_on(edit self) -> Text {
 
 // Waiting to see more terms is never a slip, even once the pattern has come around.
 fn Lesson.decline_period(edit self) -> Text {
-  if @step < @expansion.period() { return @next_step() }
+  if not @expansion.has_come_around(@step) { return @next_step() }
   "On we go, but look back: one of your leftovers has already come up again.\n{@next_step()}"
 }
 

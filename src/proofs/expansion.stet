@@ -54,3 +54,25 @@ proof fn whole_rounds_repeat(expansion: Expansion, length: Int) {
     )
   }
 }
+
+// Two steps that leave the same are followed by the same steps.
+proof fn same_from_then_on(root: Root, a: Int, b: Int, steps: Int) {
+  require a >= 0, b >= 0, steps >= 1, true_leftover(root, a) == true_leftover(root, b)
+  claim true_quotient(root, a + steps) == true_quotient(root, b + steps)
+  decreases steps
+
+  if steps > 1 { same_from_then_on(root, a, b, steps - 1) }
+}
+
+proof fn leftovers_differ(expansion: Expansion, earlier: Int, later: Int) {
+  require 0 <= earlier < later < expansion.period()
+  claim true_leftover(expansion.root, earlier) != true_leftover(expansion.root, later)
+
+  period = expansion.period()
+  if true_leftover(expansion.root, earlier) == true_leftover(expansion.root, later) {
+    // The earlier run would reach a denominator of 1 before the cycle's end.
+    same_from_then_on(expansion.root, earlier, later, period - later)
+    prove expansion.cycle[period - 1].denominator == 1
+    prove expansion.cycle[earlier + period - later - 1].denominator != 1
+  }
+}
