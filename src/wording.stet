@@ -1,22 +1,33 @@
 // What the tutor says about a step, and about the period.
 import big { Integer }
-import ./expansion { Expansion }
-import ./grading { Misunderstanding, Slip }
+import ./expansion {
+  Expansion, first_leftover_returns, multiples_repeat, repeats_every, true_leftover, true_quotient,
+  true_term,
+}
+import ./grading { Misunderstanding, Slip, is_correct }
+import ./isqrt
 import ./notation { Unreadable }
+import ./recurrence { Quotient, is_below_root }
 import ./surd { Surd }
 
 // A step takes `term` away from (√n + offset)/denominator.
-pub data Step {
-  expansion: read Expansion,
-  number: Size,
-  n: Int,
-  floor: Int,
-  offset: Int,
-  denominator: Int,
-  term: Int,
+pub type Step {
+  pub readonly expansion: read Expansion,
+  pub readonly number: Size,
+  pub readonly n: Int,
+  pub readonly floor: Int,
+  pub readonly offset: Int,
+  pub readonly denominator: Int,
+  pub readonly term: Int,
 }
+  claim @n == @expansion.root.n and @floor == @expansion.root.floor
+  claim Quotient { offset: @offset, denominator: @denominator }
+    == true_quotient(@expansion.root, @number)
+  claim @term == true_term(@expansion.root, @number)
 
 pub fn Step.of(expansion: Expansion, number: Size) -> Step {
+  claim result.expansion == expansion and result.number == number
+
   x = expansion.quotient(number)
   Step {
     expansion,
@@ -31,8 +42,13 @@ pub fn Step.of(expansion: Expansion, number: Size) -> Step {
 
 pub fn Step.quotient(self) -> Text { Surd.of(@offset, 1, @denominator).text(@n) }
 
-pub fn Step.leftover(self) -> Text {
-  Surd.of(@offset - @term * @denominator, 1, @denominator).text(@n)
+pub fn Step.leftover(self) -> Text { @leftover_value().text(@n) }
+
+fn Step.leftover_value(self) -> Surd {
+  // The answer that the tutor shows is one that it would mark right.
+  claim is_correct(result, :leftover, @expansion, @number)
+
+  Surd.of(@offset - @term * @denominator, 1, @denominator)
 }
 
 // Opens the step, and shows how its number comes from the last leftover.
@@ -48,6 +64,8 @@ pub fn Step.heading(self) -> Text {
 
 // Says where an answer went wrong.
 pub fn Step.explain(self, slip: Slip, answer: Surd) -> Text {
+  proved require slip.is_true_of(answer.value(), @expansion, @number)
+
   typed = answer.text(@n)
   match slip {
     :term_not_whole => "A term is a whole number: {@quotient()} rounded down."
@@ -70,42 +88,104 @@ pub fn Step.explain(self, slip: Slip, answer: Surd) -> Text {
     :wrong_leftover => "I read {typed}, which isn't {@quotient()} - {@term}."
     :period_not_shortest =>
       "The terms do repeat every {typed}, but they repeat sooner than that too."
-    :period_false => @refute_period(whole_number(answer).to_int())
+    :period_false => @refutation_text(@refute_period(whole_number(answer)))
   }
 }
 
 fn whole_number(answer: Surd) -> Integer {
+  proved require answer.value().is_whole()
+  claim result.value() == answer.value().integer()
+
   answer.to_whole() else panic("only a whole number makes this slip")
 }
 
-// Shows that a length isn't a period, from the steps that the student has done if they're enough.
-fn Step.refute_period(self, claimed: Int?) -> Text {
-  if claimed is some(length) and 1 <= length <= @number {
-    for first in 1..=@number - length {
-      term = @expansion.term(first)
-      later = @expansion.term(first + length)
-      if term != later {
-        return "No. Step {first} gave the term {term}, but step {first + length} gave {later}."
-      }
-    }
+// What shows that a length isn't a period.
+type Refutation =
+  | terms_differ(first: Int, term: Int, second: Int, later: Int)
+  | leftovers_differ(step: Size)
+  | beyond_her_steps
 
-    return "No. Terms can mislead, so compare leftovers: step 0 left "
-      + "{Step.of(@expansion, 0).leftover()}, but step {length} left "
-      + "{Step.of(@expansion, length).leftover()}."
+// Refutes a length from the steps that the student has done, if they're enough.
+fn Step.refute_period(self, claimed: Integer) -> Refutation {
+  spec root = @expansion.root
+  proved require claimed.value() >= 1 and not repeats_every(root, claimed.value())
+  claim match result {
+    :terms_differ(first, term, second, later) => 1 <= first
+      and second == first + claimed.value()
+      and second <= @number
+      and term == true_term(root, first)
+      and later == true_term(root, second)
+      and term != later
+    :leftovers_differ(step) => step == claimed.value()
+      and step <= @number
+      and true_leftover(root, step) != true_leftover(root, 0)
+    :beyond_her_steps => claimed.value() > @number
   }
 
-  "No, that isn't the period. It's also more steps than you've done since step 0."
+  length = claimed.to_int() else return :beyond_her_steps
+  if length > @number { return :beyond_her_steps }
+  for first in 1..=@number - length {
+    term = @expansion.term(first)
+    later = @expansion.term(first + length)
+    if term != later { return :terms_differ(first, term, first + length, later) }
+  }
+
+  proof multiples_repeat(@expansion, length)
+  proof first_leftover_returns(@expansion, length)
+  :leftovers_differ(length)
 }
 
-// Compares the step's number with a whole number, by squaring.
-fn Step.reason(self, whole: Integer) -> Text {
+fn Step.refutation_text(self, refutation: Refutation) -> Text {
+  match refutation {
+    :terms_differ(first, term, second, later) =>
+      "No. Step {first} gave the term {term}, but step {second} gave {later}."
+    :leftovers_differ(step) => "No. Terms can mislead, so compare leftovers: step 0 left "
+      + "{Step.of(@expansion, 0).leftover()}, but step {step} left "
+      + "{Step.of(@expansion, step).leftover()}."
+    :beyond_her_steps =>
+      "No, that isn't the period. It's also more steps than you've done since step 0."
+  }
+}
+
+// Comparing the step's number with a whole number comes down to comparing √n with a bound.
+type Comparison =
+  | root_is_positive
+  | root_is_above(bound: Integer, square: Integer)
+  | root_is_below(bound: Integer, square: Integer)
+
+fn Step.compare(self, whole: Integer) -> Comparison {
+  spec exact = whole.value() * @denominator - @offset
+  claim match result {
+    :root_is_positive => exact <= 0
+    :root_is_above(bound, square) =>
+      bound.value() == exact > 0 and square.value() == exact * exact < @n
+    :root_is_below(bound, square) =>
+      bound.value() == exact > 0 and square.value() == exact * exact > @n
+  }
+
+  // So the reason that's given for "too large" or "too small" never points the other way.
+  claim (result is :root_is_below(_, _)) == not is_below_root(exact, @n)
+
   bound = whole.mul_int(@denominator).sub_int(@offset)
-  if bound.sign() <= 0 { return "as √{@n} is positive" }
+  if bound.compare(Integer.from_int(0)) <= 0 { return :root_is_positive }
 
   square = bound.mul(bound)
-  (order, verb) = if square.sub_int(@n).negative { (">", "is only") } else { ("<", "is") }
-  if @number == 0 { return "as {bound}² {verb} {square}" }
-  "as √{@n} {order} {bound} ({bound}² {verb} {square})"
+  proof isqrt.root_is_irrational(@n, @floor, exact, 1)
+  if square.compare(Integer.from_int(@n)) < 0 {
+    :root_is_above(bound, square)
+  } else {
+    :root_is_below(bound, square)
+  }
+}
+
+fn Step.reason(self, whole: Integer) -> Text {
+  (order, bound, squared) = match @compare(whole) {
+    :root_is_positive => return "as √{@n} is positive"
+    :root_is_above(bound, square) => (">", "{bound}", "{bound}² is only {square}")
+    :root_is_below(bound, square) => ("<", "{bound}", "{bound}² is {square}")
+  }
+
+  if @number == 0 { "as {squared}" } else { "as √{@n} {order} {bound} ({squared})" }
 }
 
 pub fn Step.clarify(self, misunderstanding: Misunderstanding) -> Text {
