@@ -25,8 +25,46 @@ pub type Lesson {
   pub readonly is_over: Bool = false,
   has_had_nudge: Bool = false,  // This is for the open question.
 }
+  // Step 0 isn't part of the cycle, so it has no question about the period.
+  claim @question != :period or @step >= 1
 
-pub fn Lesson.new(take expansion: Expansion) -> Lesson { Lesson { expansion } }
+  // A lesson stays on its question or goes on to the next, and its number never changes.
+  claim every pub method {
+    @expansion == old @expansion
+      and (@place() == (old self).place() or @place() == place_after((old self).place()))
+  }
+
+  // No term or leftover is skipped. Each one that's passed was either answered or shown.
+  claim every pub method { @unaccounted_for() == (old self).unaccounted_for() }
+
+spec fn Lesson.place(self) -> (Int, Question) { (@step, @question) }
+
+spec fn place_after(place: (Int, Question)) -> (Int, Question) {
+  (step, question) = place
+  match question {
+    :term => (step, :leftover)
+    :leftover if step >= 1 => (step, :period)
+    :leftover | :period => (step + 1, :term)
+  }
+}
+
+// The terms, leftovers and period that are behind the student, less those answered or shown.
+spec fn Lesson.unaccounted_for(self) -> Int {
+  in_this_step = match @question {
+    :term => 0
+    :leftover => 1
+    :period => if @is_over { 3 } else { 2 }
+  }
+
+  2 * @step + in_this_step - @score.right - @score.shown
+}
+
+pub fn Lesson.new(take expansion: Expansion) -> Lesson {
+  claim result.expansion == old expansion and result.place() == (0, :term)
+  claim result.score == Score {} and not result.is_over
+
+  Lesson { expansion }
+}
 
 // How many terms the student has been through. Once she has the period she knows them all, so a
 // short lesson is made up to eight, which is enough to see the convergents close in.
@@ -56,8 +94,42 @@ pub fn Lesson.prompt(self) -> Text {
   }
 }
 
+// Whether a line was read, and its value answers this lesson's open question.
+spec fn gave_correct_answer(lesson: Lesson) -> Bool {
+  any notation.read(_, _) returned answer {
+    is_correct(answer, lesson.question, lesson.expansion, lesson.step)
+  }
+}
+
 // Takes a line that the student typed, and returns what the tutor says to it.
 pub fn Lesson.respond(edit self, typed: Str) -> Text {
+  proved require not @is_over
+  spec was = old self
+  spec is_hint = typed is "hint" | "h" | "?"
+  spec is_no = was.question == :period and typed is "" | "n" | "no" | "not yet"
+  spec is_yes = was.question == :period and typed is "y" | "yes"
+  spec is_command = typed is "help" | "show" or is_hint or is_no or is_yes
+
+  // Any line but a command is read, once, just as it was typed.
+  claim before notation.read(text, n) { text == typed and n == old @expansion.root.n }
+  claim notation.read.calls.size == if is_command { 0 } else { 1 }
+
+  // A correct answer earns its mark, and nothing else does.
+  claim @score.right == was.score.right + if gave_correct_answer(was) { 1 } else { 0 }
+
+  // A slip is a wrong answer. So no command is one, and nor is a correct or unreadable answer.
+  claim @score.slips == was.score.slips + if grading.judge returned :wrong(_) { 1 } else { 0 }
+  claim @score.slips == was.score.slips
+    or (notation.read returned _ and not gave_correct_answer(was))
+
+  claim @score.shown == was.score.shown + if typed == "show" { 1 } else { 0 }
+  claim @score.hints == was.score.hints + if is_hint { 1 } else { 0 }
+
+  // The question stays open until it's answered, shown, or for the period, put off.
+  claim @is_over == (was.question == :period and (gave_correct_answer(was) or typed == "show"))
+  claim (@place() != was.place() or @is_over)
+    == (gave_correct_answer(was) or typed == "show" or is_no)
+
   match typed {
     "help" => @instructions()
     "hint" | "h" | "?" => @hint()

@@ -29,6 +29,14 @@ test "what can't be marked costs nothing" {
   expect lesson.score == Score { right: 1 } and lesson.question == :leftover
 }
 
+test "asking for help changes nothing, at any question" {
+  steps: List<Str> = ["2", "r-2", "1", "(r-1)/3"]
+  before = lesson_after(7, steps[..each(0, 1, 4)])
+  var lesson = copy before
+  expect lesson.respond("help").contains("Write √7 as sqrt(7) or just r")
+  expect lesson == before
+}
+
 // √41 is [6; 2, 2, 12, …].
 const two_steps_of_41: List<Str> = ["6", "r-6", "2", "(r-4)/5", "", "2", "(r-6)/5"]
 
