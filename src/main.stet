@@ -12,6 +12,9 @@ import ./lesson { Lesson }
 import ./picking { NumberTooLarge }
 import ./recurrence { PerfectSquare, Root }
 
+// Nothing gets a root from Python but the function that confirms it.
+claim never uses isqrt.Python except [isqrt.floor_root]
+
 // Walks you through the continued fraction of a square root, and asks you to spot its period.
 data Options {
   number: Text?,  // the whole number whose root to expand; leave it out for suggestions
@@ -21,6 +24,8 @@ Options is cli.Cli { number as "NUMBER" }
 
 // Returns the root of the number that was typed, or says why it won't do.
 fn consider(typed: Str) -> Root? {
+  claim if succeeds and result is some(root) { picking.read(typed) == root.n }
+
   n = picking.read(typed) else {
     say(picking.not_whole)
     return none
@@ -42,6 +47,10 @@ fn pick(given: Text?) -> Root? {
 }
 
 fn teach(edit lesson: Lesson) {
+  // The lesson gets each reply as it was given, and goes on until it's over or the student leaves.
+  claim before Lesson.respond(_, typed) { last ask returned some(reply) and reply == typed }
+  claim if succeeds { lesson.is_over or last ask returned none }
+
   say(lesson.opening())
   while not lesson.is_over and ask(lesson.prompt()) is some(typed) { say(lesson.respond(typed)) }
 }
