@@ -10,24 +10,7 @@ import re
 import subprocess
 from fractions import Fraction
 
-
-def whole_part(a, b, n):
-    scale = a.denominator * b.denominator
-    return (int(a * scale) + math.isqrt(int(b * scale) ** 2 * n)) // scale
-
-
-def expand(n):
-    """Returns each step's term and leftover, until a leftover comes back."""
-    a, b, steps, seen = Fraction(0), Fraction(1), [], set()
-    while True:
-        term = whole_part(a, b, n)
-        a -= term
-        steps.append((term, a, b))
-        if (a, b) in seen:
-            return steps
-        seen.add((a, b))
-        norm = a * a - b * b * n
-        a, b = a / norm, -b / norm
+from numbers_with_roots import expand
 
 
 def forms(a, b, n):

@@ -1,0 +1,236 @@
+#!/usr/bin/env python3
+"""Checks that what the built tutor says is true.
+
+A careless student asks for every hint and makes every slip at each step. Each line of each reply
+has to be one of the sentences below, and has to hold by this script's own arithmetic.
+"""
+import functools
+import math
+import os
+import re
+import subprocess
+from fractions import Fraction
+from types import SimpleNamespace
+
+from numbers_with_roots import Number, expand, read
+
+PROMPTS = {
+    "term": "Term (the whole part)? ",
+    "leftover": "What's left over? ",
+    "period": "Has the pattern come around? Type its length, or Enter if not: ",
+}
+
+
+def is_period(s, length):
+    cycle = s.terms[1 : s.period + 1]
+    return all(term == cycle[(at + length) % s.period] for at, term in enumerate(cycle))
+
+
+def has_come_around(s):
+    return len(set(s.leftovers[: s.step + 1])) <= s.step
+
+
+def bound(s, whole):
+    """Returns what √n would have to be for the step's number to be this whole number."""
+    return (whole - s.x.a) / s.x.b
+
+
+def is_heading(s, step, equation):
+    sides = [read(side, s.n) for side in equation.split(" = ")]
+    return step == s.step + 1 and all(side == 1 / s.left for side in sides)
+
+
+def lists(s, terms, last):
+    return terms == ", ".join(map(str, s.terms[1 : last + 1]))
+
+
+# In a sentence, # is an integer, @ is a number that may have a root in it, and * is any text. Its
+# test is given the situation s, and then each of those.
+SENTENCES = {
+    "term": {
+        "Right. @ is between # and #, so the term is #.": lambda s, x, low, high, term:
+            x == s.x and low < x < high == low + 1 and term == low == s.answer,
+        "A term is a whole number: @ rounded down.": lambda s, x:
+            x == s.x and not s.answer.is_whole(),
+        "Too large. @ is below #, as #² is #.": lambda s, x, k, b, square:
+            x == s.x == s.root < k == s.answer == b and square == b * b,
+        "Too large. @ is below #, as @ < # (#² is #).": lambda s, x, k, root, b, c, square:
+            x == s.x < k == s.answer and s.root == root < b == c == bound(s, k) and square == b * b,
+        "Too small. @ is above #, as #² is only #.": lambda s, x, k, b, square:
+            x == s.x == s.root > k == s.answer + 1 == b and square == b * b,
+        "Too small. @ is above #, as @ > # (#² is only #).": lambda s, x, k, root, b, c, square:
+            x == s.x > k == s.answer + 1 and s.root == root > b == c == bound(s, k) > 0
+            and square == b * b,
+        "Too small. @ is above #, as @ is positive.": lambda s, x, k, root:
+            x == s.x > k == s.answer + 1 and root == s.root and bound(s, k) <= 0,
+        "Find the largest whole number whose square is at most #.": lambda s, n:
+            math.isqrt(n) == s.term and n == s.n,
+        "Put # in place of @, and round the result down.": lambda s, k, root:
+            root == s.root and math.floor(s.x.a + s.x.b * k) == s.term,
+        "#² is #, and #² is #.": lambda s, low, below, high, above:
+            below == low * low < s.n < high * high == above and low == s.term == high - 1,
+        "@ is between @ and @.": lambda s, x, low, high:
+            x == s.x and s.term <= low < x < high <= s.term + 1,
+    },
+    "leftover": {
+        "Right. @ is left over.": lambda s, left: left == s.left == s.answer,
+        "Step #. Flip what was left: *": is_heading,
+        "So far @ = [#; *, …]": lambda s, root, first, terms:
+            root == s.root and first == s.terms[0] and lists(s, terms, s.step),
+        "That's the number you started with. Take the term # away.": lambda s, term:
+            s.answer == s.x and term == s.term,
+        "You added the term #. Take it away instead.": lambda s, term:
+            s.answer == s.x + term and term == s.term,
+        "You took # from the numerator, but # is #/#.": lambda s, term, again, top, bottom:
+            s.answer == s.x - s.x.b * term and term == again == s.term == Fraction(top, bottom)
+            and bottom == 1 / s.x.b,
+        "That's negative. Take the term from the number, and not the reverse.": lambda s:
+            s.answer == s.term - s.x < 0,
+        "Check the sign of # - # in the numerator.": lambda s, a, b:
+            s.left == (s.root + (a - b)) * s.x.b and s.answer == (s.root - (a - b)) * s.x.b
+            and a == s.x.a / s.x.b,
+        "Put the numerator in brackets, or only its last part gets divided.": lambda s:
+            s.answer == s.root + s.left.a,
+        "The @ has gone missing. Taking a whole number away can't remove it.": lambda s, root:
+            root == s.root and s.answer.b == 0,
+        "I read @. Check the denominator: taking a whole number away doesn't change it.":
+            lambda s, typed: typed == s.answer and typed / typed.b == s.left / s.left.b
+            and typed.b.numerator == 1 and typed.b != s.left.b,
+        "I read @. The @ part is right, so check the number beside it.": lambda s, typed, root:
+            typed == s.answer and root == s.root and typed.b == s.left.b and typed.a != s.left.a,
+        "I read @, which isn't @ - #.": lambda s, typed, x, term:
+            typed == s.answer != x - term and x == s.x and term == s.term,
+        "No decimal or plain fraction is exact here. Keep @ in your answer. (Not counted.)":
+            lambda s, root: root == s.root and s.answer.b == 0,
+        "That's the leftover flipped. First give me @ - # itself. (Not counted.)":
+            lambda s, x, term: s.answer == 1 / s.left and x == s.x and term == s.term,
+        "Take the term away, and leave @ as it is.": lambda s, root: root == s.root and s.x.b == 1,
+        "Write the term as a fraction over #, and take it away.": lambda s, bottom:
+            bottom == 1 / s.x.b,
+        "Write down @.": lambda s, left: left == s.left,
+        "Tidy up @.": lambda s, left: left == s.left,
+    },
+    "period": {
+        "Right. The period is #: step # leaves @, just as step 0 did.": lambda s, k, step, left:
+            k == step == s.period == s.answer and left == s.leftovers[step] == s.leftovers[0],
+        "@ = [#; (*)], where the part in round brackets repeats forever.":
+            lambda s, root, first, terms:
+            root == s.root and first == s.terms[0] and lists(s, terms, s.period),
+        "The terms do repeat every #, but they repeat sooner than that too.": lambda s, k:
+            k == s.answer and is_period(s, k) and k > s.period,
+        "No. Step # gave the term #, but step # gave #.": lambda s, i, term, j, later:
+            1 <= i < j <= s.step and j - i == s.answer
+            and s.terms[i] == term != later == s.terms[j],
+        "No. Terms can mislead, so compare leftovers: step 0 left @, but step # left @.":
+            lambda s, first, k, later: s.answer == k <= s.step and not is_period(s, k)
+            and s.leftovers[0] == first != later == s.leftovers[k],
+        "No, that isn't the period. It's also more steps than you've done since step 0.": lambda s:
+            s.answer > s.step and not is_period(s, int(s.answer.a)),
+        "Type how many terms are in the part that repeats, or Enter to go on. (Not counted.)":
+            lambda s: not (s.answer.is_whole() and s.answer > 0),
+        "If you mean that the term # repeats, tell me how many terms that is. (Not counted.)":
+            lambda s, term: term == s.answer and set(s.terms[1:]) == {term},
+        "Compare leftovers, not terms. Once a leftover comes back, all that follows repeats.":
+            lambda s: s.answer is None,
+        "No leftover has come back yet, so keep going.": lambda s: not has_come_around(s),
+        "Step # left what step 0 did. Count the terms from step 1 to step #.": lambda s, step, last:
+            step == last == s.period <= s.step and s.leftovers[step] == s.leftovers[0],
+        "On we go, but look back: one of your leftovers has already come up again.":
+            has_come_around,
+        "Step #. Flip what was left: *": is_heading,
+    },
+}
+
+BLANKS = {"#": r"(-?\d+)", "@": r"([-+√/() \d]+)", "*": "(.+)"}
+unheard = {(question, sentence) for question in SENTENCES for sentence in SENTENCES[question]}
+
+
+@functools.cache
+def pattern(sentence):
+    return re.compile("".join(BLANKS.get(c) or re.escape(c) for c in sentence))
+
+
+def check(s, line):
+    for sentence, holds in SENTENCES[s.question].items():
+        if match := pattern(sentence).fullmatch(line):
+            readers = {"#": int, "@": lambda text: read(text, s.n), "*": str}
+            blanks = [c for c in sentence if c in BLANKS]
+            values = [readers[blank](text) for blank, text in zip(blanks, match.groups())]
+            assert holds(s, *values), f"√{s.n}, step {s.step}, after {s.answer}: {line}"
+            unheard.discard((s.question, sentence))
+            return
+    raise AssertionError(f"nothing checks this sentence: {line}")
+
+
+def wrong_answers(s):
+    """Returns what the student tries before she gets it right. A few may be right by chance."""
+    if s.question == "term":
+        return [-3, 0, s.term - 1, s.term + 1, s.term + 2, 10**30, s.x, s.term + Fraction(1, 2)]
+    if s.question == "period":
+        return [0, -1, s.root, s.term, *range(1, s.step + 3), 2 * s.period, 3 * s.period]
+    x, left, term = s.x, s.left, s.term
+    return [
+        x, x + term, x - x.b * term, term - x, left - 2 * left.a, s.root + left.a, 1 / left,
+        0, Fraction(2, 3), left / 2, left / left.b, 2 * left, -left / 2, left + 1, left + x.b / 2,
+    ]
+
+
+def plan(n):
+    """Yields each line that the student types, with the situation that she types it in."""
+    steps = expand(n)
+    period = len(steps) - 1
+    steps += steps[1:] * 2
+    terms = [term for term, _, _ in steps]
+    leftovers = [Number(a, b, n) for _, a, b in steps]
+    lesson = dict(n=n, period=period, root=Number(0, 1, n), terms=terms, leftovers=leftovers)
+
+    last = period + 2  # She goes on past the period, to hear what the tutor says about that.
+    for step in range(last + 1):
+        term, left = terms[step], leftovers[step]
+        for question, right in [("term", term), ("leftover", left), ("period", period)][: step + 2]:
+            here = dict(lesson, step=step, question=question, term=term, left=left, x=left + term)
+            s = SimpleNamespace(**here, answer=None)
+            yield from [("hint", s), ("hint", s)]
+            moves_on = question == "period" and step < last
+            answers = [each for each in wrong_answers(s) if each != right]
+            for each in answers if moves_on else answers + [right]:
+                answer = Number(0, 0, n) + each
+                yield str(answer), SimpleNamespace(**here, answer=answer)
+            if moves_on:
+                yield "", s
+
+
+def work(n):
+    turns = list(plan(n))
+    typed = "".join(f"{line}\n" for line, _ in turns)
+    command = [os.environ["PROGRAM"], str(n)]
+    done = subprocess.run(command, input=typed, capture_output=True, encoding="utf-8", timeout=60)
+    lesson, summary = done.stdout.split("\nSquaring the convergents")
+    parts = re.split("(" + "|".join(map(re.escape, PROMPTS.values())) + ")", lesson)
+    assert done.returncode == 0 and parts[1::2] == [PROMPTS[s.question] for _, s in turns], n
+
+    right = slips = 0
+    for (line, s), part in zip(turns, parts[2::2]):
+        echo, *reply = part.split("\n")
+        assert echo == line and any(reply), n
+        for sentence in filter(None, reply):
+            check(s, sentence)
+        if line == "":
+            assert ("look back" in part) == has_come_around(s), n
+        right += reply[0].startswith("Right.")
+        slips += s.answer is not None and not re.match(r"Right\.|.*\(Not counted\.\)", reply[0])
+
+    hints = sum(line == "hint" for line, _ in turns)
+    assert summary.endswith(
+        f"Grade: {right} right out of {right + slips} ({100 * right // (right + slips)}%), "
+        f"with {slips} slips, 0 answers shown and {hints} hints.\n"
+    ), n
+    if pell := re.search(r"(\d+)² - (\d+) × (\d+)² = 1,", summary):
+        assert int(pell[1]) ** 2 - n * int(pell[3]) ** 2 == 1 and int(pell[2]) == n, n
+
+
+for n in [*range(2, 62), 94, 999_999_999_999_999_999, 999_999_998_000_000_002]:
+    if math.isqrt(n) ** 2 != n:
+        work(n)
+
+assert not unheard, unheard
