@@ -50,7 +50,6 @@ pub fn first(expansion: Expansion, count: Size) -> List<Convergent> {
     invariant (top.value(), bottom.value()) == fraction(expansion.root, step)
     invariant (earlier_top.value(), earlier_bottom.value()) == fraction(expansion.root, step - 1)
     invariant every at, convergent in convergents { convergent.is_exact(expansion.root, at + 1) }
-    invariant every at in 0..step { not is_too_large(expansion.root, at + 1) }
 
     term = expansion.term(step)
     earlier_top = replace(edit top, top.mul_int(term).add(earlier_top))

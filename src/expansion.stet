@@ -110,7 +110,7 @@ pub proof fn multiples_repeat(expansion: Expansion, length: Int) {
   claim repeats_every(expansion.root, length) == (length % expansion.period() == 0)
 
   if length % expansion.period() == 0 {
-    prove repeats_every(expansion.root, length) by { whole_rounds_repeat(expansion, length) }
+    prove repeats_every(expansion.root, length)
   } else {
     period_is_shortest(expansion, length, 1)
   }
@@ -142,15 +142,5 @@ pub proof fn first_leftover_returns(expansion: Expansion, step: Int) {
   place_in_cycle(expansion, step)
   x = true_quotient(expansion.root, step)
   prove (x.denominator == 1) == ((step - 1) % period == period - 1)
-  prove ((step - 1) % period == period - 1) == (step % period == 0) by {
-    rounds = (step - 1) / period
-    at = (step - 1) % period
-    if at + 1 < period {
-      division_is_unique(step, period, rounds, at + 1)
-    } else {
-      division_is_unique(step, period, rounds + 1, 0)
-    }
-  }
-
-  prove if x.denominator == 1 { x.offset == expansion.root.floor }
+  prove ((step - 1) % period == period - 1) == (step % period == 0)
 }

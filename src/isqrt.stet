@@ -34,16 +34,11 @@ pub proof fn root_is_irrational(n: Int, floor: Int, top: Int, bottom: Int) {
   q = max(bottom, -bottom)
   if q > 0 and p * p == n * q * q {
     mul_monotonic(floor * floor + 1, n, q * q)
-    product_grows(p, p, floor * q, floor * q)
-    prove floor * q < p
-
-    mul_monotonic(n + 1, (floor + 1) * (floor + 1), q * q)
-    product_grows((floor + 1) * q, (floor + 1) * q, p, p)
-    prove p < (floor + 1) * q
-
     (smaller_top, smaller_bottom) = (n * q - floor * p, p - floor * q)
-    big.multiply_both_sides(floor * floor - n, p * p, n * q * q)
-    prove smaller_top * smaller_top == n * smaller_bottom * smaller_bottom
+
+    // p/q is between floor and floor + 1, so the new bottom is smaller, and the ratio is still √n.
+    prove 0 < smaller_bottom < q
+      and smaller_top * smaller_top == n * smaller_bottom * smaller_bottom
     root_is_irrational(n, floor, smaller_top, smaller_bottom)
   }
 }

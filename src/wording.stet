@@ -130,8 +130,12 @@ fn Step.refute_period(self, claimed: Integer) -> Refutation {
     if term != later { return :terms_differ(first, term, first + length, later) }
   }
 
-  proof multiples_repeat(@expansion, length)
-  proof first_leftover_returns(@expansion, length)
+  // A false length isn't a multiple of the period, so it doesn't bring step 0's leftover back.
+  proof {
+    multiples_repeat(@expansion, length)
+    first_leftover_returns(@expansion, length)
+  }
+
   :leftovers_differ(length)
 }
 

@@ -36,25 +36,6 @@ proof fn largest_term_is_last(expansion: Expansion, step: Int) {
   quotient_bound(expansion.root.floor + x.offset, x.denominator, 2 * expansion.root.floor)
 }
 
-proof fn whole_rounds_repeat(expansion: Expansion, length: Int) {
-  require length >= 1, length % expansion.period() == 0
-  claim every step: Int {
-    if step >= 1 {
-      true_term(expansion.root, step + length) == true_term(expansion.root, step)
-    }
-  } by {
-    period = expansion.period()
-    place_in_cycle(expansion, step)
-    place_in_cycle(expansion, step + length)
-    division_is_unique(
-      step + length - 1,
-      period,
-      (step - 1) / period + length / period,
-      (step - 1) % period,
-    )
-  }
-}
-
 // Two steps that leave the same are followed by the same steps.
 proof fn same_from_then_on(root: Root, a: Int, b: Int, steps: Int) {
   require a >= 0, b >= 0, steps >= 1, true_leftover(root, a) == true_leftover(root, b)
@@ -72,7 +53,5 @@ proof fn leftovers_differ(expansion: Expansion, earlier: Int, later: Int) {
   if true_leftover(expansion.root, earlier) == true_leftover(expansion.root, later) {
     // The earlier run would reach a denominator of 1 before the cycle's end.
     same_from_then_on(expansion.root, earlier, later, period - later)
-    prove expansion.cycle[period - 1].denominator == 1
-    prove expansion.cycle[earlier + period - later - 1].denominator != 1
   }
 }

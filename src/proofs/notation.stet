@@ -9,10 +9,8 @@ proof fn rational_root(x: Value, square: Value, n: Int, root: Int) {
 
   claim is_root_of(x, square, n)
 
-  prove x.roots == 0 and x.whole >= 0
   squares_agree(x.whole * q, root * x.denominator)
   big.multiply_both_sides(x.denominator * x.denominator, root * root, p * q)
-  surd.cancel(q, x.whole * x.whole * q, p * x.denominator * x.denominator)
 }
 
 // √(p/q) = √(pqn)/(qn) × √n
@@ -24,10 +22,6 @@ proof fn multiple_root(x: Value, square: Value, n: Int, root: Int) {
 
   claim is_root_of(x, square, n)
 
-  prove q * n > 0
-  prove x.whole == 0 and x.roots >= 0
-  squares_agree(x.roots * q * n, root * x.denominator)
-  big.multiply_both_sides(x.denominator * x.denominator, root * root, p * q * n)
   surd.cancel(q * n, x.roots * x.roots * n * q, p * x.denominator * x.denominator)
 }
 

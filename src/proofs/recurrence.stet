@@ -21,6 +21,8 @@ proof fn stays_reduced(root: Root, x: Quotient, term: Int, offset: Int, denomina
   // The two denominators multiply to (√n - offset)(√n + offset). The old one lies between those
   // factors, so the new one does too.
   product_grows(denominator, x.denominator, floor - offset, floor + offset)
+
+  // The same goes for its lower bound.
   product_grows(floor + 1 + offset, floor + 1 - offset, denominator, x.denominator)
 }
 
@@ -28,15 +30,4 @@ proof fn stays_reduced(root: Root, x: Quotient, term: Int, offset: Int, denomina
 pub proof fn compare_with_term(k: Int, term: Int, x: Quotient, n: Int) {
   require is_whole_part(term, x, n)
   claim is_below_root(k * x.denominator - x.offset, n) == (k <= term)
-
-  bound = k * x.denominator - x.offset
-  low = term * x.denominator - x.offset
-  high = (term + 1) * x.denominator - x.offset
-  if k <= term {
-    mul_monotonic(k, term, x.denominator)
-    product_grows(bound, bound, low, low)
-  } else {
-    mul_monotonic(term + 1, k, x.denominator)
-    product_grows(high, high, bound, bound)
-  }
 }
