@@ -6,6 +6,9 @@
   tutor says what it wants and asks again. It can't be accepted, since for √2 a lost sign gives the
   same number.
 - **How large is "too large to handle"?** The spec gives no sizes. README.md lists the ones chosen.
+- **Do `[x]` and `{x}` mean the whole part and the fractional part?** Some courses write them so.
+  Here they only group, as round brackets do, so `√7 - [√7]` is read as 0 and marked wrong. If that
+  should count as a correct answer, rule 1 needs these brackets refused as having two readings.
 
 ## Rules that must always hold
 1. A correct answer is never marked wrong, however I write it. If the tutor can't read it, that
@@ -16,6 +19,9 @@
    fool it.
 5. Python's integer square root is used only once squaring it and the next integer confirms it.
 6. All the arithmetic is exact. When numbers grow too large to handle, the tutor says so and stops.
+7. What the tutor tells me about a slip, or in a hint, is true.
+8. The questions come in order, and no term or leftover is skipped. Asking for help or a hint never
+   lowers my grade.
 
 ## Other rules that a user would notice
 - The period is given as a length. A list of terms isn't marked, and nor is the one repeating term

@@ -29,25 +29,52 @@ type `hint` (twice for more), `show`, `help` or `quit`.
 
 It says that things are too large to handle, and stops with exit code 1, at a number of over 18
 digits, a period of over 1,000,000 terms, a convergent whose numerator has over 1,000 digits, or a
-line of over 4,096 bytes.
+line of over 4,096 bytes, counting its newline.
 
 ## What's proved
-- Each term that it expects is the true whole part, and each step's number is exactly 1 over the
-  last leftover.
-- The terms repeat forever with the period that it accepts. No other length works, even from a later
-  start, apart from that period's multiples.
-- Once an answer has been read, it earns a mark if and only if its value is the true term, leftover
-  or period, and such an answer never counts as a slip. No other length ends the lesson.
-- Each convergent that it works out is the true one, and so is the gap between its square and your
-  number.
+- **The expansion.** Each term that it expects is the true whole part, and each step's number is
+  exactly 1 over the last leftover.
+- **The period.** The terms repeat forever with the period that it accepts, and with its multiples.
+  No other length works, even from a later start. The period is also where a leftover first comes
+  back.
+- **Arithmetic on your answer.** Each sum, product, negation, reciprocal and square root is exact,
+  and so is the value of a number's digits. Only 0 has no reciprocal, and no root is refused if it's
+  rational or a rational multiple of yours. Which of those operations your text calls for, and where
+  its decimal point is, are only tested.
+- **The score.** Any line but a command is read, and earns a mark if and only if the value that was
+  read is the true term, leftover or period. Such an answer is never a slip, and nor is a command or
+  a line that can't be read. Any other answer is a slip, unless it's a fraction or the reciprocal
+  for a leftover, or for the period, no count at all or a root's one repeating term. Each `hint` and
+  `show` is counted once.
+- **The order.** The questions come in order from step 0, and each term and leftover is answered or
+  shown before the next. Only the true period, or `show` in its place, completes the lesson.
+- **Slips.** The slip that it picks is true of your answer: a term is too large or too small, a
+  leftover is what that mistake gives, or the terms do or don't repeat at your length. The square
+  that it compares with your number is right, and on the side that it finds. The two steps that
+  refute a period are ones that you've done, and they differ. Putting those facts into sentences is
+  only tested.
+- **The convergents.** Each one that it works out is the true one, and so is the gap between its
+  square and your number. It works out as many as are asked for, and stops for their size just when
+  the next has over 1,000 digits.
+
+The proofs assume the claims of Stet's standard library and its big integers. They're about calls
+that return, and don't rule out a crash. `stet prove --list-claims` lists them.
 
 ## What's checked at run time
 Python's `math.isqrt` supplies each integer square root. On every call the tutor squares it and the
-next integer, and stops if it's wrong. Arithmetic that overflowed would stop the program too, and
-never give a wrong answer.
+next integer, and stops if it's wrong. The compiler checks that nothing else asks Python. Each time
+a number is put in lowest terms, the tutor checks that the division leaves no remainder. Arithmetic
+that overflowed would stop the program too, and never give a wrong answer.
 
 ## What's only tested
-Reading what you type and working out its value, which slip it names, the hints, the grade's
-arithmetic, all that's printed, and that each square is closer than the last. The tests compare the
-terms and periods for every number up to 1,000 with Euclid's algorithm, and test/student.py works
-whole lessons through the built program with arithmetic of its own.
+- **Reading what you type:** your number, the symbols, brackets, the order of operations and what's
+  refused as having two readings. Generated formulas are written in every spelling and read back,
+  and each character below U+3100 is tried as an operator.
+- **All that's printed,** including the hints, the grade's percentage, and that numbers are in
+  lowest terms. test/facts.py makes every slip and asks for every hint, at each step of 57 lessons,
+  and checks each sentence of the replies with arithmetic of its own.
+- Which slip is named when several are true, how many convergents are asked for, and that each
+  square is closer than the last and on the other side.
+
+The tests also compare the terms and periods for every number up to 1,000 with Euclid's algorithm,
+and test/student.py works whole lessons through the built program.
