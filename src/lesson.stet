@@ -117,6 +117,15 @@ pub fn Lesson.respond(edit self, typed: Str) -> Text {
   // A correct answer earns its mark, and nothing else does.
   claim @score.right == was.score.right + if gave_correct_answer(was) { 1 } else { 0 }
 
+  // Every answer that's read is judged, against the open question.
+  claim grading.judge.calls.size == if notation.read returned _ { 1 } else { 0 }
+  claim before grading.judge(answer, question, expansion, step) {
+    (last notation.read returned value and value == answer)
+      and question == old @question
+      and expansion == old @expansion
+      and step == old @step
+  }
+
   // A slip is a wrong answer. So no command is one, and nor is a correct or unreadable answer.
   claim @score.slips == was.score.slips + if grading.judge returned :wrong(_) { 1 } else { 0 }
   claim @score.slips == was.score.slips
