@@ -29,6 +29,11 @@ test "what can't be marked costs nothing" {
   expect lesson.score == Score { right: 1 } and lesson.question == :leftover
 }
 
+test "an answer in terms of the whole part [x] or the fractional part \{x} isn't a slip" {
+  expect lesson_after(7, [each("[√7]", "√7 - \{√7}")]).score == Score {}
+  expect lesson_after(7, ["2", each("√7 - [√7]", "\{√7}")]).score == Score { right: 1 }
+}
+
 test "asking for help changes nothing, at any question" {
   steps: List<Str> = ["2", "r-2", "1", "(r-1)/3"]
   before = lesson_after(7, steps[..each(0, 1, 4)])
