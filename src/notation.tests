@@ -193,6 +193,53 @@ test "a formula is read as its value, however it's written" (formula: Formula) {
   }
 }
 
+// Notation that a student may bring from her course, whether or not the tutor knows it.
+type Shorthand =
+  | grouped(Bracket, Formula)
+  | whole_part(Formula)
+  | fractional_part(Formula)
+  | mixed_number(u8, u8, u8)
+  | over_product(Formula, Over, u8)
+  | r_for_root(Bracket, u8)
+
+// Returns what she types and what she means by it, or none if that divides by zero.
+fn Shorthand.written(self) -> (Text, Surd)? {
+  match self {
+    :grouped(bracket, x) => ("{bracket.open}{x.text(:anywhere)}{bracket.close}", try x.value())
+    :whole_part(x) => ("[{x.text(:anywhere)}]", floor(try x.value()))
+    :fractional_part(x) => {
+      value = try x.value()
+      ("\{{x.text(:anywhere)}}", value.add(floor(value).neg()))
+    }
+    :mixed_number(whole, top, bottom) => {
+      fraction = try divided(Surd.of(top, 0, 1), Surd.of(bottom, 0, 1))
+      ("{whole} {top}/{bottom}", Surd.of(whole, 0, 1).add(fraction))
+    }
+    :over_product(x, over, k) =>
+      ("{x.text(:as_factor)}{over.text}{k}√7", try divided(try x.value(), Surd.of(0, k, 1)))
+    :r_for_root(bracket, k) =>
+      ("r{bracket.open}{7 * Int(k) * Int(k)}{bracket.close}", Surd.of(0, k, 1))
+  }
+}
+
+fn divided(top: Surd, bottom: Surd) -> Surd? { top.mul(try bottom.flipped(7), 7) }
+
+fn floor(x: Surd) -> Surd {
+  size = x.roots.mul(x.roots).mul_int(7).magnitude.sqrt().to_integer()
+  roots = if x.roots.negative { size.neg().sub_int(1) } else { size }
+  division = x.whole.add(roots).div_rem_floor(x.denominator) else panic("a denominator isn't 0")
+  Surd.reduced(division.quotient, Integer.from_int(0), Integer.from_int(1))
+}
+
+// A refusal costs her nothing, but any other value would be marked as if she'd meant it.
+test "what a student means is never read as another number" (shorthand: Shorthand, from: Formula) {
+  (text, meant) = shorthand.written() else return
+  start = from.value() else return
+  (typed, value) = each((text, meant), ("{from.text(:anywhere)} - {text}", start.add(meant.neg())))
+  answer = read(typed, 7) catch Unreadable(_) { return }
+  expect answer == value
+}
+
 table Piece | text: Str {
   one       | "1"
   zero      | "0"
