@@ -6,9 +6,6 @@
   tutor says what it wants and asks again. It can't be accepted, since for √2 a lost sign gives the
   same number.
 - **How large is "too large to handle"?** The spec gives no sizes. README.md lists the ones chosen.
-- **Do `[x]` and `{x}` mean the whole part and the fractional part?** Some courses write them so.
-  Here they only group, as round brackets do, so `√7 - [√7]` is read as 0 and marked wrong. If that
-  should count as a correct answer, rule 1 needs these brackets refused as having two readings.
 
 ## Rules that must always hold
 1. A correct answer is never marked wrong, however I write it. If the tutor can't read it, that
@@ -31,6 +28,8 @@
 - These aren't marked either: a decimal or plain fraction for a leftover, what has two readings
   (`1/2√3`, or `1 ÷ 2/3`), a division by zero, brackets nested about 200 deep, and a root that's
   neither rational nor a multiple of the lesson's, even in a product such as `√2·√3` for √6.
+- Nor is an answer with `[x]` or `{x}`, which may group or mean the whole part and the fractional
+  part. They're read only after a root sign, as in `sqrt{7}`, and in `[k]` for a whole number k.
 - The grade is right answers out of right answers, slips and shown answers, rounded down to a whole
   percent. Hints are counted, but cost nothing.
 - The convergents go as far as the student worked, and to at least eight once she has the period.

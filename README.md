@@ -23,9 +23,9 @@ Part of a lesson:
     So far √3 = [1; 1, …]
     Has the pattern come around? Type its length, or Enter if not:
 
-Write an answer in any equal form, with `+ - * /`, brackets, and `sqrt(3)`, `√3` or just `r` for
-your root. So `(r - 1)/2`, `(√12 - 2)/4` and `1/(sqrt(3) + 1)` are all right above. You can also
-type `hint` (twice for more), `show`, `help` or `quit`.
+Write an answer in any equal form, with `+ - * /`, round brackets, and `sqrt(3)`, `√3` or just `r`
+for your root. So `(r - 1)/2`, `(√12 - 2)/4` and `1/(sqrt(3) + 1)` are all right above. You can
+also type `hint` (twice for more), `show`, `help` or `quit`.
 
 It says that things are too large to handle, and stops with exit code 1, at a number of over 18
 digits, a period of over 1,000,000 terms, a convergent whose numerator has over 1,000 digits, or a

@@ -7,7 +7,13 @@ import scan
 import ./isqrt
 import ./surd { Surd, Value }
 
-pub type Unreadable = syntax | ambiguous | divides_by_zero | unrelated_root | too_deep
+pub type Unreadable =
+  | syntax
+  | ambiguous
+  | ambiguous_brackets
+  | divides_by_zero
+  | unrelated_root
+  | too_deep
 
 const digits = ascii_set("0123456789")
 const letters = ascii_set_where(c => c is 'a'..='z')
@@ -20,10 +26,6 @@ const spellings: List<(Text, Text)> = [
   ("×", "*"),
   ("·", "*"),
   ("\u{a0}", " "),
-  ("[", "("),
-  ("]", ")"),
-  ("\{", "("),
-  ("}", ")"),
 ]
 
 // Returns the value of an expression, in a lesson about √n.
@@ -68,7 +70,7 @@ fn Parser.product(edit self) -> Surd {
 
 // Whether a factor follows with no * before it, as in 2√3. A number can't, since 1 1/2 isn't 1/2.
 fn Parser.is_at_unmarked_factor(edit self) -> Bool {
-  @input.skip_to_token() is some('(' | 'a'..='z')
+  @input.skip_to_token() is some('(' | '[' | '{' | 'a'..='z')
 }
 
 fn Parser.signed(edit self) -> Surd {
@@ -86,20 +88,42 @@ fn Parser.signed(edit self) -> Surd {
 fn Parser.atom(edit self) -> Surd {
   max_depth 200
 
-  if @input.eat_token("(") {
-    value = @sum()
-    if not @input.eat_token(")") { fail Unreadable.syntax }
+  if @input.eat_token("(") { return @sum_until(")") }
+
+  // [x] may be x or its whole part, and those agree only for a whole number.
+  if @input.eat_token("[") {
+    value = @sum_until("]")
+    if value.to_whole() is none { fail Unreadable.ambiguous_brackets }
     return value
+  }
+
+  // {x} may be x or its fractional part.
+  if @input.eat_token("\{") {
+    _ = @sum_until("}")
+    fail Unreadable.ambiguous_brackets
   }
 
   match @input.eat_word(letters) {
     "" => @number()
-    "sqrt" | "root" => square_root(@atom(), @n)
+    "sqrt" | "root" => square_root(@radicand(), @n)
     // r(7) may mean √7, or the lesson's root times 7.
-    "r" if @input.skip_to_token() == '(' => fail Unreadable.ambiguous
+    "r" if @input.skip_to_token() is some('(' | '[' | '{') => fail Unreadable.ambiguous
     "r" => Surd.of(0, 1, 1)
     else => fail Unreadable.syntax
   }
+}
+
+fn Parser.sum_until(edit self, close: Str) -> Surd {
+  value = @sum()
+  if not @input.eat_token(close) { fail Unreadable.syntax }
+  value
+}
+
+// Brackets of any shape only group after a root sign, as in sqrt{7}.
+fn Parser.radicand(edit self) -> Surd {
+  if @input.eat_token("[") { return @sum_until("]") }
+  if @input.eat_token("\{") { return @sum_until("}") }
+  @atom()
 }
 
 fn Parser.number(edit self) -> Surd {

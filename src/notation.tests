@@ -4,7 +4,9 @@ test "one number, written in many ways" {
     "(√7−1)/3",
     "(r-1)/3",
     "(-1+SQRT 7)/3",
-    "[root7 - 1] ÷ 3",
+    "(root7 - 1) ÷ 3",
+    "sqrt\{7/9} - Sqrt[1/9]",
+    "(r - [1])/3",
     "√7/3 - 1/3",
     "(2√7-2)/6",
     "(√28 - 2)/6",
@@ -40,10 +42,12 @@ test "an answer's numbers may be of any size" {
 
 test "what has no value, or two, is refused with the reason" {
   expect read(each("", "(r", "r)", "1 1/2", "r7", "2^2", "x", "1,5", "1.2.3", "."), 7) fails :syntax
-  expect read(each("1/2√7", "1/3(r-1)", "r(7)"), 7) fails :ambiguous
+  expect read(each("1/2√7", "1/3(r-1)", "r(7)", "r[7]", "1/2[3]"), 7) fails :ambiguous
+  expect read(each("[root7 - 1] ÷ 3", "2[r]", "\{r}", "2\{1}"), 7) fails :ambiguous_brackets
+  expect read(each("(r]", "[2)", "√\{7)"), 7) fails :syntax
   expect read(each("1/0", "1/(r - √7)"), 7) fails :divides_by_zero
   expect read(each("√5", "√(-7)", "√√7"), 7) fails :unrelated_root
-  expect read(each("(", "√").repeat(1000), 7) fails :too_deep
+  expect read(each("(", "[", "\{", "√", "√[", "√\{").repeat(1000), 7) fails :too_deep
 }
 
 // The first is (√7 - 1)/3 to a student, and a ninth of that if it's read from left to right.
@@ -81,14 +85,14 @@ type Formula =
   | whole(u16)
   | hundredths(u16)
   | letter
-  | root(RootSign, u8)  // This is the root of 7 times a square.
+  | root(RootSign, Bracket?, u8)  // This is the root of 7 times a square.
   | negated(Minus, Formula)
   | sum(Formula, Formula)
   | difference(Formula, Minus, Formula)
   | product(Formula, Times, Formula)
   | side_by_side(Formula, Formula)
   | quotient(Formula, Over, Formula)
-  | bracketed(Bracket, Formula)
+  | bracketed(Formula)
   | spaced(Space, Formula)
 
 table RootSign | text: Str {
@@ -133,13 +137,13 @@ fn Formula.value(self) -> Surd? {
     :whole(k) => Surd.of(k, 0, 1)
     :hundredths(k) => Surd.of(k, 0, 100)
     :letter => Surd.of(0, 1, 1)
-    :root(_, k) => Surd.of(0, k, 1)
+    :root(_, _, k) => Surd.of(0, k, 1)
     :negated(_, x) => (try x.value()).neg()
     :sum(x, y) => (try x.value()).add(try y.value())
     :difference(x, _, y) => (try x.value()).add((try y.value()).neg())
     :product(x, _, y) | :side_by_side(x, y) => (try x.value()).mul(try y.value(), 7)
     :quotient(x, _, y) => (try x.value()).mul(try (try y.value()).flipped(7), 7)
-    :bracketed(_, x) | :spaced(_, x) => x.value()
+    :bracketed(x) | :spaced(_, x) => x.value()
   }
 }
 
@@ -152,7 +156,9 @@ fn Formula.text(self, place: Place) -> Text {
     :whole(k) => ("{k}", :as_factor)
     :hundredths(k) => ("{k / 100}.{Int(k % 100).zero_pad(2)}", :as_factor)
     :letter => ("r", :as_factor)
-    :root(sign, k) => ("{sign.text}{7 * Int(k) * Int(k)}", :as_factor)
+    :root(sign, none, k) => ("{sign.text}{7 * Int(k) * Int(k)}", :as_factor)
+    :root(sign, some(bracket), k) =>
+      ("{sign.text}{bracket.open}{7 * Int(k) * Int(k)}{bracket.close}", :as_factor)
     :negated(sign, x) => ("{sign.text}{x.text(:as_factor)}", :as_factor)
     :sum(x, y) => ("{x.text(:anywhere)}+{y.text(:in_product)}", :anywhere)
     :difference(x, sign, y) => ("{x.text(:anywhere)}{sign.text}{y.text(:in_product)}", :anywhere)
@@ -161,7 +167,7 @@ fn Formula.text(self, place: Place) -> Text {
     :quotient(x, :slash, y) if x.ends_with_obelus() =>
       ("{x.text(:as_factor)}/{y.text(:as_factor)}", :in_product)
     :quotient(x, over, y) => ("{x.text(:in_product)}{over.text}{y.text(:as_factor)}", :in_product)
-    :bracketed(bracket, x) => ("{bracket.open}{x.text(:anywhere)}{bracket.close}", :as_factor)
+    :bracketed(x) => ("({x.text(:anywhere)})", :as_factor)
     :spaced(space, x) => ("{space.text}{x.text(place)}{space.text}", :as_factor)
   }
 
@@ -174,13 +180,13 @@ fn Formula.ends_with_obelus(self) -> Bool {
 
 // Writes a product with no sign, as in 2√7, 2r, 2(r - 1) or (r - 1)(r + 1).
 fn beside(x: Formula, y: Formula) -> Text {
-  left = if x is :whole(_) | :hundredths(_) | :root(_, _) {
+  left = if x is :whole(_) | :hundredths(_) | :root(_, _, _) {
     x.text(:as_factor)
   } else {
     "({x.text(:anywhere)})"
   }
 
-  right = if y is :letter | :root(_, _) { y.text(:as_factor) } else { "({y.text(:anywhere)})" }
+  right = if y is :letter | :root(_, _, _) { y.text(:as_factor) } else { "({y.text(:anywhere)})" }
   left + right
 }
 

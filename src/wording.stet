@@ -230,6 +230,8 @@ pub fn why_unreadable(reason: Unreadable, n: Int) -> Text {
   match reason {
     :syntax => "I can't read that. Write a number, or something like (sqrt({n}) - 5)/9."
     :ambiguous => "I could read that in two ways. Add brackets or a * to say which."
+    :ambiguous_brackets =>
+      "[ ] and \{ } can mean a number's parts. Work those out yourself, and group with ( )."
     :divides_by_zero => "That divides by zero."
     :unrelated_root => "I can't compare that root with √{n}. Write your answer using √{n}."
     :too_deep => "That's nested too deeply for me to read."
