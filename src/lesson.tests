@@ -34,6 +34,12 @@ test "an answer in terms of the whole part [x] or the fractional part \{x} isn't
   expect lesson_after(7, ["2", each("√7 - [√7]", "\{√7}")]).score == Score { right: 1 }
 }
 
+// Both are (√7 - 1)/3 if the last slash marks a fraction.
+test "a leftover that's written as a division by a fraction isn't a slip" {
+  expect lesson_after(7, ["2", "r-2", "1", each("2/3 / (√7+1)/3", "1 / (√7+1)/2")]).score
+    == Score { right: 3 }
+}
+
 test "asking for help changes nothing, at any question" {
   steps: List<Str> = ["2", "r-2", "1", "(r-1)/3"]
   before = lesson_after(7, steps[..each(0, 1, 4)])
