@@ -206,6 +206,7 @@ type Shorthand =
   | fractional_part(Formula)
   | mixed_number(u8, u8, u8)
   | over_product(Formula, Over, u8)
+  | over_fraction(Formula, Over, Formula, Formula)
   | r_for_root(Bracket, u8)
 
 // Returns what she types and what she means by it, or none if that divides by zero.
@@ -223,6 +224,11 @@ fn Shorthand.written(self) -> (Text, Surd)? {
     }
     :over_product(x, over, k) =>
       ("{x.text(:as_factor)}{over.text}{k}√7", try divided(try x.value(), Surd.of(0, k, 1)))
+    :over_fraction(x, over, top, bottom) => {
+      fraction = try divided(try top.value(), try bottom.value())
+      text = "{x.text(:in_product)} {over.text} {top.text(:as_factor)}/{bottom.text(:as_factor)}"
+      (text, try divided(try x.value(), fraction))
+    }
     :r_for_root(bracket, k) =>
       ("r{bracket.open}{7 * Int(k) * Int(k)}{bracket.close}", Surd.of(0, k, 1))
   }
