@@ -50,15 +50,14 @@ fn Parser.sum(edit self) -> Surd {
 fn Parser.product(edit self) -> Surd {
   var value = @signed()
   loop {
-    is_obelus = @input.eat_token("÷")
-    if is_obelus or @input.eat_token("/") {
+    if @input.eat_token("/") or @input.eat_token("÷") {
       reciprocal = @signed().flipped(@n) else fail Unreadable.divides_by_zero
 
       // People write 1/2√3 both for √3/2 and for 1/(2√3).
       if @is_at_unmarked_factor() { fail Unreadable.ambiguous }
 
-      // Beside ÷, a slash usually marks a fraction, so 1 ÷ 2/3 may be 3/2 as well as 1/6.
-      if is_obelus and @input.skip_to_token() == '/' { fail Unreadable.ambiguous }
+      // A slash in a divisor often marks a fraction, so 1 / 2/3 may be 3/2 as well as 1/6.
+      if @input.skip_to_token() == '/' { fail Unreadable.ambiguous }
       value = value.mul(reciprocal, @n)
     } else if @input.eat_token("*") or @is_at_unmarked_factor() {
       value = value.mul(@signed(), @n)

@@ -31,7 +31,7 @@ test "a root may have its square factor taken out" {
 test "operators bind as they do in school" {
   expect read("r + 2/3", 7).equals(2, 3, 3)
   expect read("8 - 2 - 1", 7).equals(5, 0, 1)
-  expect read("8/2/2", 7).equals(2, 0, 1)
+  expect read(each("8/2 ÷ 2", "8/2*1/2"), 7).equals(2, 0, 1)
   expect read("1 - 2*-3", 7).equals(7, 0, 1)
 }
 
@@ -51,8 +51,8 @@ test "what has no value, or two, is refused with the reason" {
 }
 
 // The first is (√7 - 1)/3 to a student, and a ninth of that if it's read from left to right.
-test "a fraction after ÷ needs brackets" {
-  expect read("2/3 ÷ (√7 + 1)/3", 7) fails :ambiguous
+test "a fraction in a divisor needs brackets" {
+  expect read(each("2/3 ÷ (√7 + 1)/3", "2/3 / (√7 + 1)/3", "8/2/2"), 7) fails :ambiguous
   expect read(each("2/3 ÷ ((√7 + 1)/3)", "(√7 - 1)/6 ÷ 0.5", "(√7 - 1) ÷ 6 ÷ 0.5"), 7)
     .equals(-1, 1, 3)
 }
@@ -164,7 +164,7 @@ fn Formula.text(self, place: Place) -> Text {
     :difference(x, sign, y) => ("{x.text(:anywhere)}{sign.text}{y.text(:in_product)}", :anywhere)
     :product(x, times, y) => ("{x.text(:in_product)}{times.text}{y.text(:as_factor)}", :in_product)
     :side_by_side(x, y) => (beside(x, y), :in_product)
-    :quotient(x, :slash, y) if x.ends_with_obelus() =>
+    :quotient(x, :slash, y) if x.is_quotient() =>
       ("{x.text(:as_factor)}/{y.text(:as_factor)}", :in_product)
     :quotient(x, over, y) => ("{x.text(:in_product)}{over.text}{y.text(:as_factor)}", :in_product)
     :bracketed(x) => ("({x.text(:anywhere)})", :as_factor)
@@ -174,8 +174,8 @@ fn Formula.text(self, place: Place) -> Text {
   if Int(place) <= Int(tightest) { text } else { "({text})" }
 }
 
-fn Formula.ends_with_obelus(self) -> Bool {
-  if self is :spaced(_, x) { x.ends_with_obelus() } else { self is :quotient(_, :obelus, _) }
+fn Formula.is_quotient(self) -> Bool {
+  if self is :spaced(_, x) { x.is_quotient() } else { self is :quotient(_, _, _) }
 }
 
 // Writes a product with no sign, as in 2√7, 2r, 2(r - 1) or (r - 1)(r + 1).
