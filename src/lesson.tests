@@ -40,6 +40,10 @@ test "a leftover that's written as a division by a fraction isn't a slip" {
     == Score { right: 3 }
 }
 
+test "a leftover with the recurring decimal 0.(3) for a third isn't a slip" {
+  expect lesson_after(7, ["2", "r-2", "1", "0.(3)√7 - 0.(3)"]).score == Score { right: 3 }
+}
+
 test "asking for help changes nothing, at any question" {
   steps: List<Str> = ["2", "r-2", "1", "(r-1)/3"]
   before = lesson_after(7, steps[..each(0, 1, 4)])
