@@ -207,6 +207,7 @@ type Shorthand =
   | mixed_number(u8, u8, u8)
   | over_product(Formula, Over, u8)
   | over_fraction(Formula, Over, Formula, Formula)
+  | recurring(u8, places: u8, Bracket, u8)
   | r_for_root(Bracket, u8)
 
 // Returns what she types and what she means by it, or none if that divides by zero.
@@ -228,6 +229,12 @@ fn Shorthand.written(self) -> (Text, Surd)? {
       fraction = try divided(try top.value(), try bottom.value())
       text = "{x.text(:in_product)} {over.text} {top.text(:as_factor)}/{bottom.text(:as_factor)}"
       (text, try divided(try x.value(), fraction))
+    }
+    :recurring(whole, places, bracket, block) => {
+      zeros = Int(places % 3)
+      denominator = (10.pow("{block}".size) - 1) * 10.pow(zeros)
+      text = "{whole}.{"0".repeat(zeros)}{bracket.open}{block}{bracket.close}"
+      (text, Surd.of(whole, 0, 1).add(Surd.of(block, 0, denominator)))
     }
     :r_for_root(bracket, k) =>
       ("r{bracket.open}{7 * Int(k) * Int(k)}{bracket.close}", Surd.of(0, k, 1))
