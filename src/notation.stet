@@ -11,6 +11,7 @@ pub type Unreadable =
   | syntax
   | ambiguous
   | ambiguous_brackets
+  | ambiguous_decimal
   | divides_by_zero
   | unrelated_root
   | too_deep
@@ -127,8 +128,19 @@ fn Parser.radicand(edit self) -> Surd {
 
 fn Parser.number(edit self) -> Surd {
   whole = @input.eat_while(digits)
-  fraction = if @input.eat(".") { @input.eat_while(digits) } else { "" }
+  has_point = @input.eat(".")
+  fraction = @input.eat_while(digits)
+
+  // 0.1(6) may be a product, or the recurring decimal 0.1666….
+  if has_point and @is_at_bracketed_digits() { fail Unreadable.ambiguous_decimal }
   decimal_value(whole + fraction, fraction.size) else fail Unreadable.syntax
+}
+
+fn Parser.is_at_bracketed_digits(self) -> Bool {
+  var ahead = scan.new(@input.rest)
+  (ahead.eat_token("(") or ahead.eat_token("["))
+    and not ahead.eat_word(digits).is_empty()
+    and ahead.skip_to_token() is some(')' | ']')
 }
 
 // Returns the number that has these digits, with the last `places` of them after its point.

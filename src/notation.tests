@@ -17,6 +17,8 @@ test "one number, written in many ways" {
     "(1/3)(r - 1)",
     "√(7/9) - √(1/9)",
     "(0.5r - .5)/1.5",
+    "0.25(4r - 4)/3",
+    "1(2)(r - 1)/6",
     "--(7 - r)/(3r)",
     "\t( r - 1 ) / 3 ",
   )
@@ -43,11 +45,15 @@ test "an answer's numbers may be of any size" {
 test "what has no value, or two, is refused with the reason" {
   expect read(each("", "(r", "r)", "1 1/2", "r7", "2^2", "x", "1,5", "1.2.3", "."), 7) fails :syntax
   expect read(each("1/2√7", "1/3(r-1)", "r(7)", "r[7]", "1/2[3]"), 7) fails :ambiguous
-  expect read(each("[root7 - 1] ÷ 3", "2[r]", "\{r}", "2\{1}"), 7) fails :ambiguous_brackets
-  expect read(each("(r]", "[2)", "√\{7)"), 7) fails :syntax
   expect read(each("1/0", "1/(r - √7)"), 7) fails :divides_by_zero
   expect read(each("√5", "√(-7)", "√√7"), 7) fails :unrelated_root
   expect read(each("(", "[", "\{", "√", "√[", "√\{").repeat(1000), 7) fails :too_deep
+}
+
+test "brackets that don't match, or may do more than group, are refused" {
+  expect read(each("(r]", "[2)", "√\{7)"), 7) fails :syntax
+  expect read(each("[root7 - 1] ÷ 3", "2[r]", "\{r}", "2\{1}"), 7) fails :ambiguous_brackets
+  expect read(each("0.(3)", "0.1(6)r", "0.1 [ 6 ]"), 7) fails :ambiguous_decimal
 }
 
 // The first is (√7 - 1)/3 to a student, and a ninth of that if it's read from left to right.
@@ -178,9 +184,13 @@ fn Formula.is_quotient(self) -> Bool {
   if self is :spaced(_, x) { x.is_quotient() } else { self is :quotient(_, _, _) }
 }
 
+fn Formula.is_digits(self) -> Bool {
+  if self is :spaced(_, x) { x.is_digits() } else { self is :whole(_) }
+}
+
 // Writes a product with no sign, as in 2√7, 2r, 2(r - 1) or (r - 1)(r + 1).
 fn beside(x: Formula, y: Formula) -> Text {
-  left = if x is :whole(_) | :hundredths(_) | :root(_, _, _) {
+  left = if x is :whole(_) | :root(_, _, _) or (x is :hundredths(_) and not y.is_digits()) {
     x.text(:as_factor)
   } else {
     "({x.text(:anywhere)})"

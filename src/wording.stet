@@ -232,6 +232,7 @@ pub fn why_unreadable(reason: Unreadable, n: Int) -> Text {
     :ambiguous => "I could read that in two ways. Add brackets or a * to say which."
     :ambiguous_brackets =>
       "[ ] and \{ } can mean a number's parts. Work those out yourself, and group with ( )."
+    :ambiguous_decimal => "That could be a product or a recurring decimal. Use a * or a fraction."
     :divides_by_zero => "That divides by zero."
     :unrelated_root => "I can't compare that root with √{n}. Write your answer using √{n}."
     :too_deep => "That's nested too deeply for me to read."
