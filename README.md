@@ -29,7 +29,7 @@ also type `hint` (twice for more), `show`, `help` or `quit`.
 
 It says that things are too large to handle, and stops with exit code 1, at a number of over 18
 digits, a period of over 1,000,000 terms, a convergent whose numerator has over 1,000 digits, or a
-line of over 4,096 bytes, counting its newline.
+line of over 4,000 bytes, counting its newline.
 
 ## What's proved
 - **The expansion.** Each term that it expects is the true whole part, and each step's number is

@@ -3,8 +3,9 @@ import io
 import printf
 import unix { Terminal }
 
-// The most that a terminal lets someone type on one line.
-pub const max_line_bytes = 4096
+// Linux's terminal silently cuts a longer line to 4,096 bytes, so such a line has to be over this
+// limit, even with a few characters rubbed out.
+pub const max_line_bytes = 4000
 
 pub data LineTooLong {}
 

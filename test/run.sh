@@ -21,15 +21,15 @@ expect_text 'Put the numerator in brackets'
 expect_text '√3 = [1; (1, 2)]'
 expect_text 'Grade: 7 right out of 8'
 
-# The largest number, with the longest line, which hands Python a number of over 18,000 digits.
+# The largest number, with the longest line, which hands Python a number of nearly 18,000 digits.
 largest=999999999999999999
-python3 -c 'print("sqrt(" + "r*" * 2043 + "r)  ")' > in
+python3 -c 'print("sqrt(" + "r*" * 1995 + "r)  ")' > in
 expect_exit 0 $largest
 expect_text 'Too large. '
 
-python3 -c 'print("9" * 4096)' > in
+python3 -c 'print("9" * 4000)' > in
 expect_exit 1 $largest
-expect_text 'That line has over 4,096 bytes'
+expect_text 'That line has over 4,000 bytes'
 
 expect_exit 1 1000000000000000000
 expect_text 'That number has over 18 digits'
