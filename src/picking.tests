@@ -8,6 +8,11 @@ test "a pick is a whole number of up to 18 digits" {
   expect read("1" + "0".repeat(each(18, 19, 100))) fails NumberTooLarge {}
 }
 
+test "a perfect square is explained by its root" {
+  expect about_square(4).starts_with("16 is a perfect square: its root is exactly 4. ")
+  expect about_square(4).contains("is just [4], and never repeats.")
+}
+
 test "the number to try after a perfect square isn't one" {
   expect about_square(each(0, 1)).ends_with("Try 2 instead.")
   expect about_square(4).ends_with("Try 17 instead.")

@@ -23,6 +23,20 @@ def forms(a, b, n):
     ]
 
 
+def listed(terms):
+    if len(terms) > 60:
+        terms = [*terms[:20], f"…{len(terms) - 40} more…", *terms[-20:]]
+    return ", ".join(map(str, terms))
+
+
+def fold(terms):
+    """Works out a continued fraction from its last term back, and not by the tutor's recurrence."""
+    value = Fraction(terms[-1])
+    for term in reversed(terms[:-1]):
+        value = term + 1 / value
+    return value
+
+
 def work(n, wrong_lengths):
     steps = expand(n)
     period = len(steps) - 1
@@ -41,12 +55,17 @@ def work(n, wrong_lengths):
     right = 2 * len(steps) + 1
     assert f"Grade: {right} right out of {right + len(wrong)} " in done.stdout, n
     assert f"Right. The period is {period}:" in done.stdout, n
+    first, *cycle = [term for term, _, _ in steps]
+    assert f"√{n} = [{first}; ({listed(cycle)})]" in done.stdout, n
 
     rows = re.findall(r"^  (\d+)/(\d+) +(\d+)\.(\d+)…? +(\d+) ([+-]) ([\d/]+)$", done.stdout, re.M)
     for top, bottom, whole, places, base, sign, gap in rows:
         square = Fraction(int(top), int(bottom)) ** 2
         assert square == int(base) + Fraction(sign + gap) and int(base) == n, n
         assert int(whole + places) == math.floor(square * 10 ** len(places)), n
+    terms = [first] + cycle * 8
+    for count, (top, bottom, *_) in enumerate(rows[:100], 1):
+        assert (int(top), int(bottom)) == fold(terms[:count]).as_integer_ratio(), n
     return done, len(rows), period
 
 
