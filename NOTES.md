@@ -6,6 +6,9 @@
   tutor says what it wants and asks again. It can't be accepted, since for √2 a lost sign gives the
   same number.
 - **How large is "too large to handle"?** The spec gives no sizes. README.md lists the ones chosen.
+- **How far does a root sign reach?** Only over the next number or bracket, so `√7/9` is (√7)/9. A
+  student who means √(7/9) by it has slipped, like one who writes `√7 - 1/3` for (√7 - 1)/3. The
+  alternative is to refuse it, which would also refuse the usual `√7/3 - 1/3`.
 
 ## Rules that must always hold
 1. A correct answer is never marked wrong, however I write it. If the tutor can't read it, that
@@ -22,7 +25,8 @@
 
 ## Other rules that a user would notice
 - The period is given as a length. A list of terms isn't marked, and nor is the one repeating term
-  of a root such as √5. The tutor asks for the count.
+  of a root such as √5. The tutor asks for the count. Terms that are run together, as in `1114`,
+  are read as a length.
 - The true period is accepted at any step from step 1 on, even before it has come around.
 - Saying that the pattern hasn't come around is never a slip. If it has, the tutor gives a nudge.
 - These aren't marked either: a decimal or plain fraction for a leftover, what has two readings

@@ -53,9 +53,9 @@ line of over 4,000 bytes, counting its newline.
   that it compares with your number is right, and on the side that it finds. The two steps that
   refute a period are ones that you've done, and they differ. Putting those facts into sentences is
   only tested.
-- **The convergents.** Each one that it works out is the true one, and so is the gap between its
-  square and your number. It works out as many as are asked for, and stops for their size just when
-  the next has over 1,000 digits.
+- **The convergents.** Each one that it works out is what the textbook recurrence gives from the
+  true terms, and the gap between its square and your number is exact. It works out as many as are
+  asked for, and stops for their size just when the next one's numerator has over 1,000 digits.
 
 The proofs assume the claims of Stet's standard library and its big integers. They're about calls
 that return, and don't rule out a crash. `stet prove --list-claims` lists them.
@@ -69,7 +69,10 @@ that overflowed would stop the program too, and never give a wrong answer.
 ## What's only tested
 - **Reading what you type:** your number, the symbols, brackets, the order of operations and what's
   refused as having two readings. Generated formulas are written in every spelling and read back,
-  and each character below U+3100 is tried as an operator.
+  and each character below U+3100 is tried as an operator. Notation from other courses, such as
+  `[x]` or `0.(3)`, has to be read as it's meant or else refused.
+- That the lesson is on the number that you picked, and that a line reaches it whole.
+  test/terminal.py pastes answers on each side of the limit at a real terminal.
 - **All that's printed,** including the hints, the grade's percentage, and that numbers are in
   lowest terms. test/facts.py makes every slip and asks for every hint, at each step of 57 lessons,
   and checks each sentence of the replies with arithmetic of its own.
@@ -77,4 +80,4 @@ that overflowed would stop the program too, and never give a wrong answer.
   square is closer than the last and on the other side.
 
 The tests also compare the terms and periods for every number up to 1,000 with Euclid's algorithm,
-and test/student.py works whole lessons through the built program.
+and test/student.py works whole lessons through the built program, with convergents of her own.
