@@ -1,14 +1,9 @@
 # Notes
 
 ## Open questions about the spec
-- **What is "what's left over"?** The tutor asks for the number minus its term, such as √7 − 2.
-  Some courses mean the reciprocal of that, (√7 + 2)/3. That's neither right nor wrong here: the
-  tutor says what it wants and asks again. It can't be accepted, since for √2 a lost sign gives the
-  same number.
-- **How large is "too large to handle"?** The spec gives no sizes. README.md lists the ones chosen.
-- **How far does a root sign reach?** Only over the next number or bracket, so `√7/9` is (√7)/9. A
-  student who means √(7/9) by it has slipped, like one who writes `√7 - 1/3` for (√7 - 1)/3. The
-  alternative is to refuse it, which would also refuse the usual `√7/3 - 1/3`.
+- **May a convergent's whole numbers have signs?** The tutor takes "a whole number" to be plain
+  digits, so `+3` and `-9/-2` are unfinished, which costs nothing. It takes `9 ÷ 2` as one number
+  over another.
 
 ## Rules that must always hold
 1. A correct answer is never marked wrong, however I write it. If the tutor can't read it, that
@@ -20,10 +15,16 @@
 5. Python's integer square root is used only once squaring it and the next integer confirms it.
 6. All the arithmetic is exact. When numbers grow too large to handle, the tutor says so and stops.
 7. What the tutor tells me about a slip, or in a hint, is true.
-8. The questions come in order, and no term or leftover is skipped. Asking for help or a hint never
-   lowers my grade.
+8. The questions come in order, and no term or leftover is skipped, nor with `--by-hand` a flip or a
+   convergent. Asking for help or a hint never lowers my grade.
+9. An equal but unfinished answer neither earns nor costs a mark.
+10. A finished flip or convergent is marked right just when it's exactly right.
+11. The grade's two lines always agree.
 
 ## Other rules that a user would notice
+- What's left over is the number minus its term, such as √7 − 2. Its reciprocal is neither right nor
+  wrong: the tutor says what it wants and asks again.
+- A root sign covers only the next number or bracket, so `√7/9` is (√7)/9.
 - The period is given as a length. A list of terms isn't marked, and nor is the one repeating term
   of a root such as √5. The tutor asks for the count. Terms that are run together, as in `1114`,
   are read as a length.
@@ -42,3 +43,23 @@
 - The end of the input is the same as `quit`. Both give the convergents so far and the grade, and
   exit with 0.
 - A list of over 60 terms is shown as its first 20 and its last 20.
+
+With `--by-hand`:
+- A flip is unfinished if any divisor has a root written in it, even one that works out whole, as in
+  `(r+2)/√9`. A division under a root sign, as in `√(7/9)`, is fine. A flip whose value is rational
+  isn't marked.
+- A wrong flip is a slip however it's written. The tutor names the first of these that fits its
+  value, shown here for (√19 − 2)/3, which flips to (√19 + 2)/5: the leftover itself; the wrong sign
+  in the conjugate, (√19 − 2)/5; the leftover's denominator lost from the top, (√19 + 2)/15; the
+  negative of the flip; the numerator's brackets left out, √19 + 2/5; anything else.
+- Spaces around a convergent's numbers and enclosing round brackets make no difference. Digits with
+  a space between them, as in `4 4/11`, can't be read, here as elsewhere. A convergent with a
+  decimal point is never marked.
+- Any other wrong convergent is a slip. The tutor names the first of these that fits its value:
+  upside down; the last step's convergent; from step 2 on, the last two convergents' tops and
+  bottoms added, with the term left out; anything else.
+- A convergent that's too large isn't asked for. The lesson ends there, with the table of those that
+  fit, the grade, the message and exit code 1.
+- The closing table has a step's convergent once that step's term is answered or shown.
+- The grade's second line leaves out a kind of question with nothing marked, and is itself left out
+  if there's nothing to grade.
