@@ -3,19 +3,9 @@ import ./expansion { Expansion }
 import ./grading { Question, is_correct }
 import ./hints
 import ./notation { Unreadable }
+import ./score { Score }
 import ./surd { Surd }
 import ./wording { Step }
-
-pub data Score { right: Size = 0, slips: Size = 0, shown: Size = 0, hints: Size = 0 }
-
-// Each slip and each answer that was shown counts against the grade. Hints are free.
-pub fn Score.grade(self) -> Text {
-  marked = @right + @slips + @shown
-  if marked == 0 { return "There's nothing to grade." }
-
-  "Grade: {@right} right out of {marked} ({100 * @right / marked}%), with "
-    + "{@slips.with_noun("slip")}, {@shown.with_noun("answer")} shown and {@hints.with_noun("hint")}."
-}
 
 pub type Lesson {
   pub readonly expansion: Expansion,
@@ -56,7 +46,7 @@ spec fn Lesson.unaccounted_for(self) -> Int {
     :period => if @is_over { 3 } else { 2 }
   }
 
-  2 * @step + in_this_step - @score.right - @score.shown
+  2 * @step + in_this_step - @score.total().right - @score.total().shown
 }
 
 pub fn Lesson.new(take expansion: Expansion) -> Lesson {
@@ -115,7 +105,8 @@ pub fn Lesson.respond(edit self, typed: Str) -> Text {
   claim notation.read.calls.size == if is_command { 0 } else { 1 }
 
   // A correct answer earns its mark, and nothing else does.
-  claim @score.right == was.score.right + if gave_correct_answer(was) { 1 } else { 0 }
+  claim @score.total().right
+    == was.score.total().right + if gave_correct_answer(was) { 1 } else { 0 }
 
   // Every answer that's read is judged, against the open question.
   claim grading.judge.calls.size == if notation.read returned _ { 1 } else { 0 }
@@ -127,12 +118,13 @@ pub fn Lesson.respond(edit self, typed: Str) -> Text {
   }
 
   // A slip is a wrong answer. So no command is one, and nor is a correct or unreadable answer.
-  claim @score.slips == was.score.slips + if grading.judge returned :wrong(_) { 1 } else { 0 }
-  claim @score.slips == was.score.slips
+  claim @score.total().slips
+    == was.score.total().slips + if grading.judge returned :wrong(_) { 1 } else { 0 }
+  claim @score.total().slips == was.score.total().slips
     or (notation.read returned _ and not gave_correct_answer(was))
 
-  claim @score.shown == was.score.shown + if typed == "show" { 1 } else { 0 }
-  claim @score.hints == was.score.hints + if is_hint { 1 } else { 0 }
+  claim @score.total().shown == was.score.total().shown + if typed == "show" { 1 } else { 0 }
+  claim @score.total().hints == was.score.total().hints + if is_hint { 1 } else { 0 }
 
   // The question stays open until it's answered, shown, or for the period, put off.
   claim @is_over == (was.question == :period and (gave_correct_answer(was) or typed == "show"))
@@ -150,13 +142,13 @@ pub fn Lesson.respond(edit self, typed: Str) -> Text {
 }
 
 fn Lesson.hint(edit self) -> Text {
-  @score.hints += 1
+  @score.of(@question).hints += 1
   if replace(edit @has_had_nudge, true) { return hints.working(@question, @current()) }
   hints.nudge(@question, @current())
 }
 
 fn Lesson.show(edit self) -> Text {
-  @score.shown += 1
+  @score.of(@question).shown += 1
   @move_on()
 }
 
@@ -177,12 +169,15 @@ fn Lesson.mark(edit self, answer: Surd) -> Text {
 
   // A correct answer earns its mark, and never counts as a slip.
   claim if was_correct {
-    @score.right == old @score.right + 1 and @score.slips == old @score.slips
+    @score.total().right == old @score.total().right + 1
+      and @score.total().slips == old @score.total().slips
   }
 
   // Any other earns nothing, and leaves the question open.
   claim if not was_correct {
-    @score.right == old @score.right and @question == old @question and @step == old @step
+    @score.total().right == old @score.total().right
+      and @question == old @question
+      and @step == old @step
   }
 
   // The only answer that ends the lesson is the true period.
@@ -190,11 +185,11 @@ fn Lesson.mark(edit self, answer: Surd) -> Text {
 
   match grading.judge(answer, @question, @expansion, @step) {
     :right => {
-      @score.right += 1
+      @score.of(@question).right += 1
       "Right. {@move_on()}"
     }
     :wrong(slip) => {
-      @score.slips += 1
+      @score.of(@question).slips += 1
       @current().explain(slip, answer)
     }
     :not_counted(misunderstanding) => not_counted(@current().clarify(misunderstanding))

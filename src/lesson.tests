@@ -1,4 +1,5 @@
 import ./recurrence { Root }
+import ./score { Tally }
 
 // Returns the lesson on √n once these lines have been typed.
 fn lesson_after(n: recurrence.Radicand, lines: [Str]) -> Lesson {
@@ -13,12 +14,12 @@ test "right answers lead to the next step" {
   expect lesson.respond("-2 + r")
     == "Right. √7 - 2 is left over.\n\nStep 1. Flip what was left: 1/(√7 - 2) = (√7 + 2)/3"
 
-  expect lesson.score == Score { right: 2 }
+  expect lesson.score.total() == Tally { right: 2 }
 }
 
 test "a slip is counted, and the question is asked again" {
   lesson = lesson_after(7, ["3", "2", "r + 2"])
-  expect lesson.score == Score { right: 1, slips: 2 }
+  expect lesson.score.total() == Tally { right: 1, slips: 2 }
   expect lesson.step == 0 and lesson.question == :leftover
 }
 
@@ -26,22 +27,22 @@ test "what can't be marked costs nothing" {
   var lesson = lesson_after(7, ["2"])
   expect lesson.respond(each("x - 2", "0.6458", "1/(r-2)", "1/2r", "1/0", "√5"))
     .ends_with("counted.)")
-  expect lesson.score == Score { right: 1 } and lesson.question == :leftover
+  expect lesson.score.total() == Tally { right: 1 } and lesson.question == :leftover
 }
 
 test "an answer in terms of the whole part [x] or the fractional part \{x} isn't a slip" {
-  expect lesson_after(7, [each("[√7]", "√7 - \{√7}")]).score == Score {}
-  expect lesson_after(7, ["2", each("√7 - [√7]", "\{√7}")]).score == Score { right: 1 }
+  expect lesson_after(7, [each("[√7]", "√7 - \{√7}")]).score.total() == Tally {}
+  expect lesson_after(7, ["2", each("√7 - [√7]", "\{√7}")]).score.total() == Tally { right: 1 }
 }
 
 // Both are (√7 - 1)/3 if the last slash marks a fraction.
 test "a leftover that's written as a division by a fraction isn't a slip" {
-  expect lesson_after(7, ["2", "r-2", "1", each("2/3 / (√7+1)/3", "1 / (√7+1)/2")]).score
-    == Score { right: 3 }
+  expect lesson_after(7, ["2", "r-2", "1", each("2/3 / (√7+1)/3", "1 / (√7+1)/2")]).score.total()
+    == Tally { right: 3 }
 }
 
 test "a leftover with the recurring decimal 0.(3) for a third isn't a slip" {
-  expect lesson_after(7, ["2", "r-2", "1", "0.(3)√7 - 0.(3)"]).score == Score { right: 3 }
+  expect lesson_after(7, ["2", "r-2", "1", "0.(3)√7 - 0.(3)"]).score.total() == Tally { right: 3 }
 }
 
 test "asking for help changes nothing, at any question" {
@@ -66,7 +67,7 @@ test "terms that happen to repeat don't end the lesson, and the true period does
     == "Right. The period is 3: step 3 leaves √41 - 6, just as step 0 did.\n"
       + "√41 = [6; (2, 2, 12)], where the part in round brackets repeats forever."
 
-  expect lesson.is_over and lesson.score == Score { right: 9, slips: 2 }
+  expect lesson.is_over and lesson.score.total() == Tally { right: 9, slips: 2 }
 }
 
 test "the true period is right even before it has come around" {
@@ -76,14 +77,14 @@ test "the true period is right even before it has come around" {
 test "going on past the period earns a nudge, and no slip" {
   var lesson = lesson_after(2, ["1", "r-1", "2", "r-1"])
   expect lesson.respond("").contains("look back")
-  expect lesson.step == 2 and lesson.score == Score { right: 4 }
+  expect lesson.step == 2 and lesson.score.total() == Tally { right: 4 }
 }
 
 test "each question's first hint is a nudge, and its second is the working" {
   var lesson = lesson_after(7, ["hint", "2", "hint", "r-2", "1", "(r-1)/3", "hint", ""])
   expect lesson.respond("hint") == "Put 2 in place of √7, and round the result down."
   expect lesson.respond("hint") == "(√7 + 1)/2 is between 3/2 and 4/2."
-  expect lesson.score == Score { right: 4, hints: 5 }
+  expect lesson.score.total() == Tally { right: 4, hints: 5 }
 }
 
 test "an answer that's shown moves the lesson on, and earns nothing" {
@@ -91,10 +92,13 @@ test "an answer that's shown moves the lesson on, and earns nothing" {
   expect lesson.respond("show").starts_with("√7 - 2 is left over.")
   for _ in 0..2 { _ = lesson.respond("show") }
   expect lesson.respond("show").starts_with("The period is 4")
-  expect lesson.is_over and lesson.score == Score { shown: 5 }
+  expect lesson.is_over and lesson.score.total() == Tally { shown: 5 }
 }
 
-expect Score {}.grade() == "There's nothing to grade."
-
-expect Score { right: 4, slips: 1, shown: 1, hints: 2 }.grade()
-  == "Grade: 4 right out of 6 (66%), with 1 slip, 1 answer shown and 2 hints."
+test "each mark, slip, shown answer and hint is kept under its own kind of question" {
+  expect lesson_after(7, ["3", "2", "hint", "show", "1", "(r-1)/3", "3", "4"]).score == Score {
+    terms: Tally { right: 2, slips: 1 },
+    leftovers: Tally { right: 1, shown: 1, hints: 1 },
+    period: Tally { right: 1, slips: 1 },
+  }
+}

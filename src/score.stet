@@ -1,0 +1,38 @@
+// The score, which is kept for each kind of question. Its totals are never stored, so they can't
+// disagree with their parts.
+import ./grading { Question }
+
+pub data Tally { right: Size = 0, slips: Size = 0, shown: Size = 0, hints: Size = 0 }
+
+// Each slip and each answer that was shown counts against the grade. Hints are free.
+fn Tally.marked(self) -> Int { @right + @slips + @shown }
+
+fn Tally.plus(self, other: Tally) -> Tally {
+  Tally {
+    right: @right + other.right,
+    slips: @slips + other.slips,
+    shown: @shown + other.shown,
+    hints: @hints + other.hints,
+  }
+}
+
+pub data Score { terms: Tally = Tally {}, leftovers: Tally = Tally {}, period: Tally = Tally {} }
+
+pub fn Score.of(self, question: Question) -> edit Tally {
+  match question {
+    :term => @terms
+    :leftover => @leftovers
+    :period => @period
+  }
+}
+
+pub fn Score.total(self) -> Tally { @terms.plus(@leftovers).plus(@period) }
+
+pub fn Score.grade(self) -> Text {
+  total = @total()
+  if total.marked() == 0 { return "There's nothing to grade." }
+
+  "Grade: {total.right} right out of {total.marked()} ({100 * total.right / total.marked()}%), "
+    + "with {total.slips.with_noun("slip")}, {total.shown.with_noun("answer")} shown and "
+    + "{total.hints.with_noun("hint")}."
+}
