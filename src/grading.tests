@@ -2,7 +2,7 @@ import ./notation
 import ./recurrence { Root }
 
 fn verdict(n: recurrence.Radicand, step: Size, question: Question, typed: Str) -> Verdict {
-  judge(notation.read(typed, n), question, Expansion.of(Root.of(n)), step)
+  judge(notation.read(typed, n).value, question, Expansion.of(Root.of(n)), step)
 }
 
 // Step 1 of √7 works on (√7 + 2)/3. Its term is 1, which leaves (√7 - 1)/3.
@@ -44,10 +44,10 @@ test "a leftover is right in any terms, and wrong if it's off by a hair" (n: u16
   var x = "sqrt({n})"
   for step in 0..6 {
     leftover = "({x} - {expansion.term(step)})"
-    expect judge(notation.read("{scale}{leftover}/{scale}", n), :leftover, expansion, step)
+    expect judge(notation.read("{scale}{leftover}/{scale}", n).value, :leftover, expansion, step)
       == :right
 
-    almost = notation.read("{leftover} + 0.000000000000000000000000000001", n)
+    almost = notation.read("{leftover} + 0.000000000000000000000000000001", n).value
     expect judge(almost, :leftover, expansion, step) is :wrong(_)
     x = "1/{leftover}"
   }

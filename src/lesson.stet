@@ -87,7 +87,7 @@ pub fn Lesson.prompt(self) -> Text {
 // Whether a line was read, and its value answers this lesson's open question.
 spec fn gave_correct_answer(lesson: Lesson) -> Bool {
   any notation.read(_, _) returned answer {
-    is_correct(answer, lesson.question, lesson.expansion, lesson.step)
+    is_correct(answer.value, lesson.question, lesson.expansion, lesson.step)
   }
 }
 
@@ -111,7 +111,7 @@ pub fn Lesson.respond(edit self, typed: Str) -> Text {
   // Every answer that's read is judged, against the open question.
   claim grading.judge.calls.size == if notation.read returned _ { 1 } else { 0 }
   claim before grading.judge(answer, question, expansion, step) {
-    (last notation.read returned value and value == answer)
+    (last notation.read returned read_answer and read_answer.value == answer)
       and question == old @question
       and expansion == old @expansion
       and step == old @step
@@ -159,7 +159,7 @@ fn Lesson.read_and_mark(edit self, typed: Str) -> Text {
     return not_counted(wording.why_unreadable(reason, n))
   }
 
-  @mark(answer)
+  @mark(answer.value)
 }
 
 fn not_counted(reason: Str) -> Text { "{reason} (Not counted.)" }

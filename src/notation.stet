@@ -16,6 +16,14 @@ pub type Unreadable =
   | unrelated_root
   | too_deep
 
+// What was typed: its value, and the facts about how it's written that some questions care about.
+pub data Answer {
+  value: Surd,
+  has_root_in_divisor: Bool,
+  has_decimal_point: Bool,
+  is_one_fraction: Bool,  // It's a whole number, or one over another.
+}
+
 const digits = ascii_set("0123456789")
 const letters = ascii_set_where(c => c is 'a'..='z')
 
@@ -29,18 +37,30 @@ const spellings: List<(Text, Text)> = [
   ("\u{a0}", " "),
 ]
 
-// Returns the value of an expression, in a lesson about √n.
-pub fn read(typed: Str, n: Int) -> Surd {
+// Reads an expression, in a lesson about √n.
+pub fn read(typed: Str, n: Int) -> Answer {
   var text = typed.lower_ascii()
   for (from, to) in spellings { text = text.replace(from, to) }
 
   var parser = Parser { input: scan.new(text), n }
   value = parser.sum() catch TooDeep(_) { fail Unreadable.too_deep }
   if parser.input.skip_to_token() is not none { fail Unreadable.syntax }
-  value
+  Answer {
+    value,
+    has_root_in_divisor: parser.has_root_in_divisor,
+    has_decimal_point: text.contains("."),
+    is_one_fraction: is_one_fraction(text),
+  }
 }
 
-type Parser { input: scan.Scanner, n: Int }
+// The text has been parsed, so with no other symbols in it, its brackets can only enclose. They
+// turn into spaces, so that the product 2(3) isn't taken for 23.
+fn is_one_fraction(text: Str) -> Bool {
+  bare = text.replace("(", " ").replace(")", " ").replace("÷", "/")
+  bare.count("/") <= 1 and bare.split('/').all(part => part.trim().bytes.all(c => c.is_digit()))
+}
+
+type Parser { input: scan.Scanner, n: Int, roots_read: Size = 0, has_root_in_divisor: Bool = false }
 
 fn Parser.sum(edit self) -> Surd {
   var value = @product()
@@ -52,7 +72,7 @@ fn Parser.product(edit self) -> Surd {
   var value = @signed()
   loop {
     if @input.eat_token("/") or @input.eat_token("÷") {
-      reciprocal = @signed().flipped(@n) else fail Unreadable.divides_by_zero
+      reciprocal = @divisor().flipped(@n) else fail Unreadable.divides_by_zero
 
       // People write 1/2√3 both for √3/2 and for 1/(2√3).
       if @is_at_unmarked_factor() { fail Unreadable.ambiguous }
@@ -66,6 +86,13 @@ fn Parser.product(edit self) -> Surd {
       return value
     }
   }
+}
+
+fn Parser.divisor(edit self) -> Surd {
+  roots_before = @roots_read
+  value = @signed()
+  if @roots_read > roots_before { @has_root_in_divisor = true }
+  value
 }
 
 // Whether a factor follows with no * before it, as in 2√3. A number can't, since 1 1/2 isn't 1/2.
@@ -103,8 +130,11 @@ fn Parser.atom(edit self) -> Surd {
     fail Unreadable.ambiguous_brackets
   }
 
-  match @input.eat_word(letters) {
-    "" => @number()
+  word = @input.eat_word(letters)
+  if word.is_empty() { return @number() }
+
+  @roots_read += 1
+  match word {
     "sqrt" | "root" => square_root(@radicand(), @n)
     // r(7) may mean √7, or the lesson's root times 7.
     "r" if @input.skip_to_token() is some('(' | '[' | '{') => fail Unreadable.ambiguous

@@ -23,23 +23,23 @@ test "one number, written in many ways" {
     "\t( r - 1 ) / 3 ",
   )
 
-  expect read(typed, 7).equals(-1, 1, 3)
+  expect read(typed, 7).value.equals(-1, 1, 3)
 }
 
 test "a root may have its square factor taken out" {
-  expect read(each("2√3 - 3", "sqrt(12) - 3", "√3·2 - 3", "6/√3 - 3"), 12).equals(-3, 1, 1)
+  expect read(each("2√3 - 3", "sqrt(12) - 3", "√3·2 - 3", "6/√3 - 3"), 12).value.equals(-3, 1, 1)
 }
 
 test "operators bind as they do in school" {
-  expect read("r + 2/3", 7).equals(2, 3, 3)
-  expect read("8 - 2 - 1", 7).equals(5, 0, 1)
-  expect read(each("8/2 ÷ 2", "8/2*1/2"), 7).equals(2, 0, 1)
-  expect read("1 - 2*-3", 7).equals(7, 0, 1)
+  expect read("r + 2/3", 7).value.equals(2, 3, 3)
+  expect read("8 - 2 - 1", 7).value.equals(5, 0, 1)
+  expect read(each("8/2 ÷ 2", "8/2*1/2"), 7).value.equals(2, 0, 1)
+  expect read("1 - 2*-3", 7).value.equals(7, 0, 1)
 }
 
 test "an answer's numbers may be of any size" {
   zeros = "0".repeat(1000)
-  expect read("(√7{zeros}{zeros} - 1{zeros})/3{zeros}", 7).equals(-1, 1, 3)
+  expect read("(√7{zeros}{zeros} - 1{zeros})/3{zeros}", 7).value.equals(-1, 1, 3)
 }
 
 test "what has no value, or two, is refused with the reason" {
@@ -59,13 +59,36 @@ test "brackets that don't match, or may do more than group, are refused" {
 // The first is (√7 - 1)/3 to a student, and a ninth of that if it's read from left to right.
 test "a fraction in a divisor needs brackets" {
   expect read(each("2/3 ÷ (√7 + 1)/3", "2/3 / (√7 + 1)/3", "8/2/2"), 7) fails :ambiguous
-  expect read(each("2/3 ÷ ((√7 + 1)/3)", "(√7 - 1)/6 ÷ 0.5", "(√7 - 1) ÷ 6 ÷ 0.5"), 7)
+  expect read(each("2/3 ÷ ((√7 + 1)/3)", "(√7 - 1)/6 ÷ 0.5", "(√7 - 1) ÷ 6 ÷ 0.5"), 7).value
     .equals(-1, 1, 3)
+}
+
+test "a root in any divisor is noticed, even one that works out whole" {
+  expect read(
+    each("3/(r-1)", "3 ÷ -SQRT 7", "r/√9", "r/[root 9]", "1/(1/r)", "√(7/√81)", "1/r + 1/2"),
+    7,
+  ).has_root_in_divisor
+  expect not read(
+    each("r/2 + 1/2", "3(r+1)/(7-1)", "1/2*r", "(1/2)r", "√(7/9)", "√9/3"),
+    7,
+  ).has_root_in_divisor
+}
+
+test "one fraction is a whole number or one over another, with any spaces and round brackets" {
+  expect read(
+    each("3", "((3))", "96 / 22", "(9)/(2)", "( 9/\t2 )", "9\u{a0}÷ 2", "09/02"),
+    7,
+  ).is_one_fraction
+  expect not read(
+    each("4 + 1/2", "3(3)/2", "(3)(3)", "9/(2/1)", "9/2*1", "[9]/2", "√81/2", "-9/-2", "9./2"),
+    7,
+  ).is_one_fraction
 }
 
 test "what the tutor writes, it reads back" (whole: Int, roots: Int, denominator: Int) {
   if denominator == 0 { return }
-  expect read(Surd.of(whole, roots, denominator).text(12), 12).equals(whole, roots, denominator)
+  expect read(Surd.of(whole, roots, denominator).text(12), 12).value
+    .equals(whole, roots, denominator)
 }
 
 // What 6 and 2 come to with each symbol between them. This is written apart from `spellings`.
@@ -75,12 +98,12 @@ test "each symbol means what it does in a book, and any other character is refus
     if symbol.is_digit() { continue }
     typed = "6{symbol}2"
     match symbol {
-      '+' => expect read(typed, 2).equals(8, 0, 1)
-      '-' | '−' | '–' => expect read(typed, 2).equals(4, 0, 1)
-      '*' | '×' | '·' => expect read(typed, 2).equals(12, 0, 1)
-      '/' | '÷' => expect read(typed, 2).equals(3, 0, 1)
-      '√' => expect read(typed, 2).equals(0, 6, 1)
-      '.' => expect read(typed, 2).equals(62, 0, 10)
+      '+' => expect read(typed, 2).value.equals(8, 0, 1)
+      '-' | '−' | '–' => expect read(typed, 2).value.equals(4, 0, 1)
+      '*' | '×' | '·' => expect read(typed, 2).value.equals(12, 0, 1)
+      '/' | '÷' => expect read(typed, 2).value.equals(3, 0, 1)
+      '√' => expect read(typed, 2).value.equals(0, 6, 1)
+      '.' => expect read(typed, 2).value.equals(62, 0, 10)
       else => expect read(typed, 2) fails :syntax
     }
   }
@@ -203,10 +226,46 @@ fn beside(x: Formula, y: Formula) -> Text {
 test "a formula is read as its value, however it's written" (formula: Formula) {
   typed = formula.text(:anywhere)
   if formula.value() is some(value) {
-    expect read(typed, 7) == value
+    expect read(typed, 7).value == value
   } else {
     expect read(typed, 7) fails :divides_by_zero
   }
+}
+
+// Whether this formula, or any formula inside it, passes the test.
+fn Formula.has(self, is_wanted: fn(Formula) -> Bool) -> Bool {
+  is_wanted(self) or match self {
+    :whole(_) | :hundredths(_) | :letter | :root(_, _, _) => false
+    :negated(_, x) | :bracketed(x) | :spaced(_, x) => x.has(is_wanted)
+    :sum(x, y)
+      | :difference(x, _, y)
+      | :product(x, _, y)
+      | :side_by_side(x, y)
+      | :quotient(x, _, y) => x.has(is_wanted) or y.has(is_wanted)
+  }
+}
+
+fn Formula.has_root(self) -> Bool { @has(x => x is :letter | :root(_, _, _)) }
+
+// The formula without the brackets and spaces around it.
+fn Formula.bare(self) -> Formula {
+  if self is :bracketed(x) | :spaced(_, x) { x.bare() } else { self }
+}
+
+fn Formula.is_one_fraction(self) -> Bool {
+  match @bare() {
+    :quotient(top, _, bottom) => top.bare() is :whole(_) and bottom.bare() is :whole(_)
+    :whole(_) => true
+    else => false
+  }
+}
+
+test "what's said of how a formula is written is true" (formula: Formula) {
+  if formula.value() is none { return }
+  answer = read(formula.text(:anywhere), 7)
+  expect answer.has_root_in_divisor == formula.has(x => x is :quotient(_, _, y) and y.has_root())
+  expect answer.has_decimal_point == formula.has(x => x is :hundredths(_))
+  expect answer.is_one_fraction == formula.is_one_fraction()
 }
 
 // Notation that a student may bring from her course, whether or not the tutor knows it.
@@ -266,7 +325,7 @@ test "what a student means is never read as another number" (shorthand: Shorthan
   start = from.value() else return
   (typed, value) = each((text, meant), ("{from.text(:anywhere)} - {text}", start.add(meant.neg())))
   answer = read(typed, 7) catch Unreadable(_) { return }
-  expect answer == value
+  expect answer.value == value
 }
 
 table Piece | text: Str {

@@ -14,7 +14,8 @@ test "every equation in a heading is true" (n: u16, number: u8) {
   (_, some(equation)) =
     Step.of(expand(n), Int(number) + 1).heading().cut(':') else panic("it has a colon")
   for side in equation.split('=') {
-    expect notation.read(side, n) == notation.read("1/({Step.of(expand(n), number).leftover()})", n)
+    expect notation.read(side, n).value
+      == notation.read("1/({Step.of(expand(n), number).leftover()})", n).value
   }
 }
 
