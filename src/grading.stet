@@ -1,15 +1,24 @@
-// Decides whether an answer is right, and if it isn't, where it went wrong. Only its value counts,
-// and never the way that it was written.
+// Decides whether an answer is right, and if it isn't, where it went wrong. Only its value can
+// make it a slip. The way that it's written can only leave it uncounted.
 import big
-import ./expansion { Expansion, multiples_repeat, repeats_every, true_quotient, true_term }
+import ./expansion {
+  Expansion, multiples_repeat, repeats_every, true_leftover, true_quotient, true_term,
+}
+import ./notation { Answer }
 import ./recurrence { compare_with_term, is_below_root }
 import ./surd { Surd, Value }
 
-pub type Question = term | leftover | period
+pub type Question = flip | term | leftover | period
 
 pub type Verdict = right | wrong(Slip) | not_counted(Misunderstanding)
 
 pub type Slip =
+  | not_flipped
+  | wrong_conjugate
+  | top_lost  // The leftover's denominator is missing from the top of the flip.
+  | flip_negated
+  | flip_brackets_missing
+  | wrong_flip
   | term_not_whole
   | term_too_large
   | term_too_small
@@ -27,16 +36,40 @@ pub type Slip =
   | period_false
 
 // An answer that may be sound, but isn't what was asked for.
-pub type Misunderstanding = approximated | already_flipped | not_a_count | term_for_length
+pub type Misunderstanding =
+  | root_in_divisor
+  | approximated
+  | already_flipped
+  | not_a_count
+  | term_for_length
 
+// Whether an answer has the right value.
 pub spec fn is_correct(answer: Surd, question: Question, expansion: Expansion, step: Int) -> Bool {
   x = true_quotient(expansion.root, step)
   term = true_term(expansion.root, step)
   match question {
+    :flip => answer.has_value(x.offset, 1, x.denominator)
     :term => answer.has_value(term, 0, 1)
     :leftover => answer.has_value(x.offset - term * x.denominator, 1, x.denominator)
     :period => answer.has_value(expansion.period(), 0, 1)
   }
+}
+
+// Whether an answer is written in the way that its question asks.
+pub spec fn is_finished(answer: Answer, question: Question) -> Bool {
+  match question {
+    :flip => not answer.has_root_in_divisor
+    :term | :leftover | :period => true
+  }
+}
+
+pub spec fn earns_mark(
+  answer: Answer,
+  question: Question,
+  expansion: Expansion,
+  step: Int,
+) -> Bool {
+  is_correct(answer.value, question, expansion, step) and is_finished(answer, question)
 }
 
 // Whether what the tutor says of this slip is a fact.
@@ -46,8 +79,17 @@ pub spec fn Slip.is_true_of(self, answer: Value, expansion: Expansion, step: Int
   term = true_term(root, step)
   number = Value { whole: x.offset, roots: 1, denominator: x.denominator }
   leftover = number.plus(Value.of_integer(-term))
+  (last_offset, last_denominator) = true_leftover(root, step - 1)
+  last_leftover = Value { whole: last_offset, roots: 1, denominator: last_denominator }
   k = answer.integer()
   match self {
+    :not_flipped => answer.equals(last_leftover)
+    :wrong_conjugate => answer.equals(Value { ..number, whole: last_offset })
+    :top_lost =>
+      answer.equals(Value { ..number, denominator: number.denominator * last_denominator })
+    :flip_negated => answer.plus(number).is_integer(0)
+    :flip_brackets_missing => answer.equals(Value { ..number, roots: number.denominator })
+    :wrong_flip => not answer.equals(number)
     :term_not_whole => not answer.is_whole()
     :term_too_large => answer.is_whole() and not is_below_root(k * x.denominator - x.offset, root.n)
     :term_too_small =>
@@ -73,6 +115,8 @@ pub spec fn Slip.is_true_of(self, answer: Value, expansion: Expansion, step: Int
 
 pub spec fn Slip.question(self) -> Question {
   match self {
+    :not_flipped | :wrong_conjugate | :top_lost | :flip_negated | :flip_brackets_missing
+      | :wrong_flip => :flip
     :term_not_whole | :term_too_large | :term_too_small => :term
     :period_not_shortest | :period_false => :period
     else => :leftover
@@ -82,55 +126,92 @@ pub spec fn Slip.question(self) -> Question {
 // Whether an answer is one of the few kinds that NOTES.md lets off.
 pub spec fn Misunderstanding.is_true_of(
   self,
-  answer: Value,
+  answer: Answer,
   question: Question,
   expansion: Expansion,
   step: Int,
 ) -> Bool {
+  value = answer.value.value()
   next = true_quotient(expansion.root, step + 1)
   match self {
-    :approximated => question == :leftover and answer.roots == 0 and not answer.is_whole()
+    :root_in_divisor => question == :flip
+      and answer.has_root_in_divisor
+      and is_correct(answer.value, question, expansion, step)
+    :approximated =>
+      value.roots == 0 and (question == :flip or (question == :leftover and not value.is_whole()))
     :already_flipped => question == :leftover
-      and answer.equals(Value { whole: next.offset, roots: 1, denominator: next.denominator })
-    :not_a_count => question == :period and not (answer.is_whole() and answer.integer() >= 1)
+      and value.equals(Value { whole: next.offset, roots: 1, denominator: next.denominator })
+    :not_a_count => question == :period and not (value.is_whole() and value.integer() >= 1)
     :term_for_length => question == :period
       and expansion.period() == 1
-      and answer.is_integer(true_term(expansion.root, 1))
+      and value.is_integer(true_term(expansion.root, 1))
   }
 }
 
 pub spec fn Verdict.is_true_of(
   self,
-  answer: Surd,
+  answer: Answer,
   question: Question,
   expansion: Expansion,
   step: Int,
 ) -> Bool {
   match self {
-    :right => is_correct(answer, question, expansion, step)
-    :wrong(slip) => slip.question() == question and slip.is_true_of(answer.value(), expansion, step)
-    :not_counted(reason) => reason.is_true_of(answer.value(), question, expansion, step)
+    :right => earns_mark(answer, question, expansion, step)
+    :wrong(slip) =>
+      slip.question() == question and slip.is_true_of(answer.value.value(), expansion, step)
+    :not_counted(reason) => reason.is_true_of(answer, question, expansion, step)
   }
 }
 
-pub fn judge(answer: Surd, question: Question, expansion: Expansion, step: Size) -> Verdict {
-  claim (result is :right) == is_correct(answer, question, expansion, step)
+pub fn judge(answer: Answer, question: Question, expansion: Expansion, step: Size) -> Verdict {
+  proved require question != :flip or step >= 1
+  claim (result is :right) == earns_mark(answer, question, expansion, step)
   claim result.is_true_of(answer, question, expansion, step)
 
+  // An answer with the right value is never a slip, however it's written.
+  claim if is_correct(answer.value, question, expansion, step) { result is not :wrong(_) }
+
   match question {
+    :flip => judge_flip(answer, expansion, step)
     :term => judge_term(answer, expansion, step)
     :leftover => judge_leftover(answer, expansion, step)
     :period => judge_period(answer, expansion)
   }
 }
 
-fn judge_term(answer: Surd, expansion: Expansion, step: Size) -> Verdict {
-  claim result is :right or not is_correct(answer, :term, expansion, step)
+fn judge_flip(answer: Answer, expansion: Expansion, step: Size) -> Verdict {
+  proved require step >= 1
+  claim is_correct(answer.value, :flip, expansion, step)
+    == (result is :right | :not_counted(:root_in_divisor))
+  claim result.is_true_of(answer, :flip, expansion, step)
+  claim if answer.value.is_rational() { result is :not_counted(:approximated) }
+
+  x = expansion.quotient(step)
+  if answer.value.equals(x.offset, 1, x.denominator) {
+    return if answer.has_root_in_divisor { :not_counted(:root_in_divisor) } else { :right }
+  }
+
+  if answer.value.is_rational() { return :not_counted(:approximated) }
+  :wrong(flip_slip(answer.value, x.offset, x.denominator, expansion.quotient(step - 1).denominator))
+}
+
+// Finds the slip in a wrong flip of (√n - offset)/top, which is really (√n + offset)/denominator.
+fn flip_slip(answer: Surd, offset: Int, denominator: Int, top: Int) -> Slip {
+  if answer.equals(-offset, 1, top) { return :not_flipped }
+  if answer.equals(-offset, 1, denominator) { return :wrong_conjugate }
+  if answer.equals(offset, 1, denominator * top) { return :top_lost }
+  if answer.equals(-offset, -1, denominator) { return :flip_negated }
+  if answer.equals(offset, denominator, denominator) { return :flip_brackets_missing }
+  :wrong_flip
+}
+
+fn judge_term(answer: Answer, expansion: Expansion, step: Size) -> Verdict {
+  claim result is :right or not is_correct(answer.value, :term, expansion, step)
   claim result.is_true_of(answer, :term, expansion, step)
 
   term = expansion.term(step)
-  if answer.equals(term, 0, 1) { return :right }
-  whole = answer.to_whole() else return :wrong(:term_not_whole)
+  if answer.value.equals(term, 0, 1) { return :right }
+  whole = answer.value.to_whole() else return :wrong(:term_not_whole)
   spec x = true_quotient(expansion.root, step)
   proof compare_with_term(whole.value(), term, x, expansion.root.n)
   proof compare_with_term(whole.value() + 1, term, x, expansion.root.n)
@@ -139,19 +220,22 @@ fn judge_term(answer: Surd, expansion: Expansion, step: Size) -> Verdict {
   )
 }
 
-fn judge_leftover(answer: Surd, expansion: Expansion, step: Size) -> Verdict {
-  claim result is :right or not is_correct(answer, :leftover, expansion, step)
+fn judge_leftover(answer: Answer, expansion: Expansion, step: Size) -> Verdict {
+  claim result is :right or not is_correct(answer.value, :leftover, expansion, step)
   claim result.is_true_of(answer, :leftover, expansion, step)
 
   x = expansion.quotient(step)
   term = expansion.term(step)
-  if answer.equals(x.offset - term * x.denominator, 1, x.denominator) { return :right }
+  if answer.value.equals(x.offset - term * x.denominator, 1, x.denominator) { return :right }
 
   // This can't be marked right, since a lost sign sometimes gives the same number, as for √2.
   next = expansion.quotient(step + 1)
-  if answer.equals(next.offset, 1, next.denominator) { return :not_counted(:already_flipped) }
-  if answer.is_rational() and answer.to_whole() is none { return :not_counted(:approximated) }
-  :wrong(leftover_slip(answer, x.offset, x.denominator, term))
+  if answer.value.equals(next.offset, 1, next.denominator) { return :not_counted(:already_flipped) }
+  if answer.value.is_rational() and answer.value.to_whole() is none {
+    return :not_counted(:approximated)
+  }
+
+  :wrong(leftover_slip(answer.value, x.offset, x.denominator, term))
 }
 
 // Finds the slip that turns (√n + offset)/denominator - term into this wrong answer.
@@ -178,18 +262,18 @@ fn has_numerator(answer: Surd, offset: Int) -> Bool {
 }
 
 // The verdict is the same at every step, so a student who sees the period early is right too.
-fn judge_period(answer: Surd, expansion: Expansion) -> Verdict {
+fn judge_period(answer: Answer, expansion: Expansion) -> Verdict {
   claim every step: Int {
-    (result is :right) == is_correct(answer, :period, expansion, step)
+    (result is :right) == is_correct(answer.value, :period, expansion, step)
       and result.is_true_of(answer, :period, expansion, step)
   }
 
-  if answer.equals(expansion.period(), 0, 1) { return :right }
-  length = answer.to_whole() else return :not_counted(:not_a_count)
+  if answer.value.equals(expansion.period(), 0, 1) { return :right }
+  length = answer.value.to_whole() else return :not_counted(:not_a_count)
   if length.compare(big.Integer.from_int(0)) <= 0 { return :not_counted(:not_a_count) }
 
   // √5 is [2; 4, 4, 4, …], so "the period is 4" may be a true statement about its one term.
-  if expansion.period() == 1 and answer.equals(expansion.term(1), 0, 1) {
+  if expansion.period() == 1 and answer.value.equals(expansion.term(1), 0, 1) {
     return :not_counted(:term_for_length)
   }
 

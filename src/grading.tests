@@ -2,7 +2,31 @@ import ./notation
 import ./recurrence { Root }
 
 fn verdict(n: recurrence.Radicand, step: Size, question: Question, typed: Str) -> Verdict {
-  judge(notation.read(typed, n).value, question, Expansion.of(Root.of(n)), step)
+  judge(notation.read(typed, n), question, Expansion.of(Root.of(n)), step)
+}
+
+// Step 2 of √19 flips (√19 - 2)/3 into (√19 + 2)/5.
+test "a flip is right in any terms, once no divisor has a root in it" {
+  expect verdict(19, 2, :flip, each("(r+2)/5", "3(r+2)/(19-4)", "0.2r + 2/5", "√(19/25) + 0.4"))
+    == :right
+  expect verdict(19, 2, :flip, each("3/(r-2)", "(r+2)/√25", "3(r+2)/((r-2)(r+2))"))
+    == :not_counted(:root_in_divisor)
+  expect verdict(19, 2, :flip, each("1", "1.2718", "14/11", "r/r")) == :not_counted(:approximated)
+}
+
+test "each slip in a flip is told apart, however it's written" {
+  expect verdict(19, 2, :flip, each("(r-2)/3", "5/(r+2)")) == :wrong(:not_flipped)
+  expect verdict(19, 2, :flip, each("(r-2)/5", "3/(r+2)")) == :wrong(:wrong_conjugate)
+  expect verdict(19, 2, :flip, each("(r+2)/15", "1/(r-2)")) == :wrong(:top_lost)
+  expect verdict(19, 2, :flip, each("-(r+2)/5", "3/(2-r)")) == :wrong(:flip_negated)
+  expect verdict(19, 2, :flip, "r+2/5") == :wrong(:flip_brackets_missing)
+  expect verdict(19, 2, :flip, each("(r+3)/5", "3r+6/15", "1/r")) == :wrong(:wrong_flip)
+}
+
+// Step 3 of √13 flips (√13 - 2)/3 into (√13 + 2)/3.
+test "the leftover itself is named before a wrong sign that gives the same number" {
+  expect verdict(13, 3, :flip, "(r-2)/3") == :wrong(:not_flipped)
+  expect verdict(2, 1, :flip, "r-1") == :wrong(:not_flipped)
 }
 
 // Step 1 of √7 works on (√7 + 2)/3. Its term is 1, which leaves (√7 - 1)/3.
@@ -44,10 +68,10 @@ test "a leftover is right in any terms, and wrong if it's off by a hair" (n: u16
   var x = "sqrt({n})"
   for step in 0..6 {
     leftover = "({x} - {expansion.term(step)})"
-    expect judge(notation.read("{scale}{leftover}/{scale}", n).value, :leftover, expansion, step)
+    expect judge(notation.read("{scale}{leftover}/{scale}", n), :leftover, expansion, step)
       == :right
 
-    almost = notation.read("{leftover} + 0.000000000000000000000000000001", n).value
+    almost = notation.read("{leftover} + 0.000000000000000000000000000001", n)
     expect judge(almost, :leftover, expansion, step) is :wrong(_)
     x = "1/{leftover}"
   }

@@ -4,6 +4,7 @@ import ./wording { Step }
 
 pub fn nudge(question: Question, step: Step) -> Text {
   match question {
+    :flip => "Turn it upside down, and multiply top and bottom by the conjugate of its numerator."
     :term if step.number == 0 => "Find the largest whole number whose square is at most {step.n}."
     :term => "Put {step.floor} in place of √{step.n}, and round the result down."
     :leftover if step.denominator == 1 => "Take the term away, and leave √{step.n} as it is."
@@ -14,6 +15,11 @@ pub fn nudge(question: Question, step: Step) -> Text {
 
 pub fn working(question: Question, step: Step) -> Text {
   match question {
+    :flip => {
+      top = step.previous().denominator
+      cleared = "(√{step.n} + {step.offset})/({step.n} - {step.offset}²)"
+      "{step.upturned()} is {if top == 1 { "" } else { "{top}" }}{cleared}. Tidy that up."
+    }
     :term if step.number == 0 => {
       above = step.floor + 1
       "{step.floor}² is {step.floor * step.floor}, and {above}² is {above * above}."

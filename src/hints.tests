@@ -5,6 +5,11 @@ fn working_for_seven(question: Question, number: Size) -> Text {
   working(question, Step.of(Expansion.of(Root.of(7)), number))
 }
 
+test "the working for a flip multiplies by the conjugate" {
+  expect working_for_seven(:flip, 1) == "1/(√7 - 2) is (√7 + 2)/(7 - 2²). Tidy that up."
+  expect working_for_seven(:flip, 2) == "3/(√7 - 1) is 3(√7 + 1)/(7 - 1²). Tidy that up."
+}
+
 test "the working for a term brackets it" {
   expect working_for_seven(:term, 0) == "2² is 4, and 3² is 9."
   expect working_for_seven(:term, 1) == "(√7 + 2)/3 is between 4/3 and 5/3."

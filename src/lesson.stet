@@ -1,14 +1,14 @@
 // A lesson on one number: which question is open, and the score so far.
 import ./expansion { Expansion }
-import ./grading { Question, is_correct }
+import ./grading { Question, earns_mark }
 import ./hints
-import ./notation { Unreadable }
+import ./notation { Answer, Unreadable }
 import ./score { Score }
-import ./surd { Surd }
 import ./wording { Step }
 
 pub type Lesson {
   pub readonly expansion: Expansion,
+  pub readonly is_by_hand: Bool,  // The student does the flips too.
   pub readonly step: Size = 0,
   pub readonly question: Question = :term,
   pub readonly score: Score = Score {},
@@ -18,59 +18,68 @@ pub type Lesson {
   // Step 0 isn't part of the cycle, so it has no question about the period.
   claim @question != :period or @step >= 1
 
-  // A lesson stays on its question or goes on to the next, and its number never changes.
+  // Nor does it have a flip, which is only asked for by hand.
+  claim @question != :flip or (@is_by_hand and @step >= 1)
+
+  // A lesson stays on its question or goes on to the next, and its number and its mode never
+  // change.
   claim every pub method {
     @expansion == old @expansion
-      and (@place() == (old self).place() or @place() == place_after((old self).place()))
+      and @is_by_hand == old @is_by_hand
+      and (@place() == (old self).place() or @place() == (old self).next_place())
   }
 
-  // No term or leftover is skipped. Each one that's passed was either answered or shown.
+  // No flip, term or leftover is skipped. Each one that's passed was either answered or shown.
   claim every pub method { @unaccounted_for() == (old self).unaccounted_for() }
 
 spec fn Lesson.place(self) -> (Int, Question) { (@step, @question) }
 
-spec fn place_after(place: (Int, Question)) -> (Int, Question) {
-  (step, question) = place
-  match question {
-    :term => (step, :leftover)
-    :leftover if step >= 1 => (step, :period)
-    :leftover | :period => (step + 1, :term)
+spec fn Lesson.next_place(self) -> (Int, Question) {
+  match @question {
+    :flip => (@step, :term)
+    :term => (@step, :leftover)
+    :leftover if @step >= 1 => (@step, :period)
+    :leftover | :period => (@step + 1, if @is_by_hand { :flip } else { :term })
   }
 }
 
-// The terms, leftovers and period that are behind the student, less those answered or shown.
+// The questions that are behind the student, less those answered or shown. A period that she put
+// off isn't one of them.
 spec fn Lesson.unaccounted_for(self) -> Int {
   in_this_step = match @question {
+    :flip => -1
     :term => 0
     :leftover => 1
     :period => if @is_over { 3 } else { 2 }
   }
 
-  2 * @step + in_this_step - @score.total().right - @score.total().shown
+  per_step = if @is_by_hand { 3 } else { 2 }
+  per_step * @step + in_this_step - @score.total().right - @score.total().shown
 }
 
-pub fn Lesson.new(take expansion: Expansion) -> Lesson {
-  claim result.expansion == old expansion and result.place() == (0, :term)
-  claim result.score == Score {} and not result.is_over
+pub fn Lesson.new(take expansion: Expansion, is_by_hand: Bool) -> Lesson {
+  claim result.expansion == old expansion and result.is_by_hand == is_by_hand
+  claim result.place() == (0, :term) and result.score == Score {} and not result.is_over
 
-  Lesson { expansion }
+  Lesson { expansion, is_by_hand }
 }
 
 // How many terms the student has been through. Once she has the period she knows them all, so a
 // short lesson is made up to eight, which is enough to see the convergents close in.
 pub fn Lesson.terms_known(self) -> Size {
   if @is_over { return max(@step + 1, 8) }
-  if @question == :term { @step } else { @step + 1 }
+  if @question is :flip | :term { @step } else { @step + 1 }
 }
 
 fn Lesson.current(self) -> Step { Step.of(@expansion, @step) }
 
 fn Lesson.instructions(self) -> Text {
   n = @expansion.root.n
+  by_hand = "From step 1 on, you also give the flip, with no root in its denominator.\n"
   """
     At each step, give the term (the whole part) and then exactly what's left over.
     Write √{n} as sqrt({n}) or just r, as in (r - 5)/9. Any equal form will do.
-    You can also type hint, show (for the answer), help or quit.
+    {if @is_by_hand { by_hand } else { "" }}You can also type hint, show (for the answer), help or quit.
     """
 }
 
@@ -78,16 +87,17 @@ pub fn Lesson.opening(self) -> Text { "{@instructions()}\n\n{@current().heading(
 
 pub fn Lesson.prompt(self) -> Text {
   match @question {
+    :flip => "Flipped? "
     :term => "Term (the whole part)? "
     :leftover => "What's left over? "
     :period => "Has the pattern come around? Type its length, or Enter if not: "
   }
 }
 
-// Whether a line was read, and its value answers this lesson's open question.
+// Whether a line was read, and is a finished, correct answer to this lesson's open question.
 spec fn gave_correct_answer(lesson: Lesson) -> Bool {
   any notation.read(_, _) returned answer {
-    is_correct(answer.value, lesson.question, lesson.expansion, lesson.step)
+    earns_mark(answer, lesson.question, lesson.expansion, lesson.step)
   }
 }
 
@@ -111,7 +121,7 @@ pub fn Lesson.respond(edit self, typed: Str) -> Text {
   // Every answer that's read is judged, against the open question.
   claim grading.judge.calls.size == if notation.read returned _ { 1 } else { 0 }
   claim before grading.judge(answer, question, expansion, step) {
-    (last notation.read returned read_answer and read_answer.value == answer)
+    (last notation.read returned value and value == answer)
       and question == old @question
       and expansion == old @expansion
       and step == old @step
@@ -159,13 +169,13 @@ fn Lesson.read_and_mark(edit self, typed: Str) -> Text {
     return not_counted(wording.why_unreadable(reason, n))
   }
 
-  @mark(answer.value)
+  @mark(answer)
 }
 
 fn not_counted(reason: Str) -> Text { "{reason} (Not counted.)" }
 
-fn Lesson.mark(edit self, answer: Surd) -> Text {
-  spec was_correct = is_correct(answer, old @question, old @expansion, old @step)
+fn Lesson.mark(edit self, answer: Answer) -> Text {
+  spec was_correct = earns_mark(answer, old @question, old @expansion, old @step)
 
   // A correct answer earns its mark, and never counts as a slip.
   claim if was_correct {
@@ -190,7 +200,7 @@ fn Lesson.mark(edit self, answer: Surd) -> Text {
     }
     :wrong(slip) => {
       @score.of(@question).slips += 1
-      @current().explain(slip, answer)
+      @current().explain(slip, answer.value)
     }
     :not_counted(misunderstanding) => not_counted(@current().clarify(misunderstanding))
   }
@@ -203,6 +213,10 @@ fn Lesson.move_on(edit self) -> Text {
   @has_had_nudge = false
   step = Step.of(@expansion, @step)
   match @question {
+    :flip => {
+      @question = :term
+      step.flip_working()
+    }
     :term => {
       @question = :leftover
       "{step.quotient()} is between {step.term} and {step.term + 1}, so the term is {step.term}."
@@ -228,7 +242,7 @@ fn Lesson.decline_period(edit self) -> Text {
 
 fn Lesson.next_step(edit self) -> Text {
   @step += 1
-  @question = :term
+  @question = if @is_by_hand { :flip } else { :term }
   @has_had_nudge = false
-  "\n{@current().heading()}"
+  "\n{if @is_by_hand { @current().heading_by_hand() } else { @current().heading() }}"
 }

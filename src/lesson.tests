@@ -2,8 +2,8 @@ import ./recurrence { Root }
 import ./score { Tally }
 
 // Returns the lesson on √n once these lines have been typed.
-fn lesson_after(n: recurrence.Radicand, lines: [Str]) -> Lesson {
-  var lesson = Lesson.new(Expansion.of(Root.of(n)))
+fn lesson_after(n: recurrence.Radicand, lines: [Str], is_by_hand: Bool = false) -> Lesson {
+  var lesson = Lesson.new(Expansion.of(Root.of(n)), is_by_hand)
   for line in lines { _ = lesson.respond(line) }
   lesson
 }
@@ -101,4 +101,18 @@ test "each mark, slip, shown answer and hint is kept under its own kind of quest
     leftovers: Tally { right: 1, shown: 1, hints: 1 },
     period: Tally { right: 1, slips: 1 },
   }
+}
+
+test "by hand, a step opens with its flip, which stays open until it's finished" {
+  var lesson = lesson_after(7, ["2"], is_by_hand: true)
+  expect lesson.respond("r-2")
+    .ends_with("\nStep 1. Flip √7 - 2, and clear the root from the denominator.")
+  expect lesson.respond(each("1/(r-2)", "1.549", "1/2r", "", "no")).ends_with("(Not counted.)")
+  expect lesson.question == :flip and lesson.score.flips == Tally {} and lesson.terms_known() == 1
+
+  expect lesson.respond("hint").starts_with("Turn it upside down")
+  expect lesson.respond("r-2") == "That's what was left over. Work out 1 over it."
+  expect lesson.respond("(r+2)/3") == "Right. 1/(√7 - 2) = (√7 + 2)/3"
+  expect lesson.score.flips == Tally { right: 1, slips: 1, hints: 1 }
+  expect lesson.respond("hint").starts_with("Put 2 in place of √7")
 }

@@ -1,4 +1,4 @@
-// roots [NUMBER]
+// roots [--by-hand] [NUMBER]
 //
 // A tutor for the continued fraction of a square root. It exits with 1 if it has to stop.
 import cli
@@ -18,6 +18,7 @@ claim never uses isqrt.Python except [isqrt.floor_root]
 // Walks you through the continued fraction of a square root, and asks you to spot its period.
 data Options {
   number: Text?,  // the whole number whose root to expand; leave it out for suggestions
+  by_hand: Bool,  // also work out each flip yourself
 }
 
 Options is cli.Cli { number as "NUMBER" }
@@ -77,7 +78,7 @@ fn sum_up(lesson: Lesson) {
 
 fn run(options: Options) {
   root = pick(options.number) else return
-  var lesson = Lesson.new(Expansion.of(root))
+  var lesson = Lesson.new(Expansion.of(root), options.by_hand)
   teach(edit lesson)
   sum_up(lesson)
 }

@@ -84,3 +84,11 @@ test "a wrong root from Python stops the tutor before it asks anything" with sce
     }
   })
 }
+
+test "--by-hand works with or without a number, and --help describes it" with scenarios {
+  with_tool(() => {
+    (arguments, number) = each(("--by-hand 7", ""), ("7 --by-hand", ""), ("--by-hand", "7\n"))
+    expect run_command(arguments, input: "{number}2\nr-2\n").stdout.contains("Flipped? ")
+    expect run_command("--help").stdout.contains("--by-hand  also work out each flip")
+  })
+}

@@ -16,17 +16,23 @@ fn Tally.plus(self, other: Tally) -> Tally {
   }
 }
 
-pub data Score { terms: Tally = Tally {}, leftovers: Tally = Tally {}, period: Tally = Tally {} }
+pub data Score {
+  flips: Tally = Tally {},
+  terms: Tally = Tally {},
+  leftovers: Tally = Tally {},
+  period: Tally = Tally {},
+}
 
 pub fn Score.of(self, question: Question) -> edit Tally {
   match question {
+    :flip => @flips
     :term => @terms
     :leftover => @leftovers
     :period => @period
   }
 }
 
-pub fn Score.total(self) -> Tally { @terms.plus(@leftovers).plus(@period) }
+pub fn Score.total(self) -> Tally { @flips.plus(@terms).plus(@leftovers).plus(@period) }
 
 pub fn Score.grade(self) -> Text {
   total = @total()

@@ -51,15 +51,26 @@ fn Step.leftover_value(self) -> Surd {
   Surd.of(@offset - @term * @denominator, 1, @denominator)
 }
 
+pub fn Step.previous(self) -> Step { Step.of(@expansion, @number - 1) }
+
 // Opens the step, and shows how its number comes from the last leftover.
 pub fn Step.heading(self) -> Text {
   if @number == 0 { return "Step 0. Start with √{@n}." }
+  "Step {@number}. Flip what was left: {@flip_working()}"
+}
 
-  product = @n - @offset * @offset
-  earlier = product / @denominator
-  flipped = "{earlier}/(√{@n} - {@offset})"
-  cleared = if earlier == 1 { "" } else { " = {earlier}(√{@n} + {@offset})/{product}" }
-  "Step {@number}. Flip what was left: {flipped}{cleared} = {@quotient()}"
+// Opens the step, and leaves the flip to the student.
+pub fn Step.heading_by_hand(self) -> Text {
+  "Step {@number}. Flip {@previous().leftover()}, and clear the root from the denominator."
+}
+
+// The last leftover upside down, with its root still in the denominator.
+pub fn Step.upturned(self) -> Text { "{@previous().denominator}/(√{@n} - {@offset})" }
+
+pub fn Step.flip_working(self) -> Text {
+  top = @previous().denominator
+  cleared = if top == 1 { "" } else { " = {top}(√{@n} + {@offset})/{@n - @offset * @offset}" }
+  "{@upturned()}{cleared} = {@quotient()}"
 }
 
 // Says where an answer went wrong.
@@ -68,6 +79,11 @@ pub fn Step.explain(self, slip: Slip, answer: Surd) -> Text {
 
   typed = answer.text(@n)
   match slip {
+    :not_flipped => "That's what was left over. Work out 1 over it."
+    :wrong_conjugate => "Check the sign: the conjugate of √{@n} - {@offset} is √{@n} + {@offset}."
+    :top_lost => "You lost the {@previous().denominator} on top of {@upturned()}."
+    :flip_negated => "That's negative. The denominator is {@n} - {@offset}², and not the reverse."
+    :wrong_flip => "I read {typed}, which isn't 1 over {@previous().leftover()}."
     :term_not_whole => "A term is a whole number: {@quotient()} rounded down."
     :term_too_large => "Too large. {@quotient()} is below {typed}, {@reason(whole_number(answer))}."
     :term_too_small => {
@@ -80,7 +96,8 @@ pub fn Step.explain(self, slip: Slip, answer: Surd) -> Text {
       "You took {@term} from the numerator, but {@term} is {@term * @denominator}/{@denominator}."
     :subtracted_backward => "That's negative. Take the term from the number, and not the reverse."
     :sign_lost => "Check the sign of {@offset} - {@term * @denominator} in the numerator."
-    :brackets_missing => "Put the numerator in brackets, or only its last part gets divided."
+    :brackets_missing | :flip_brackets_missing =>
+      "Put the numerator in brackets, or only its last part gets divided."
     :root_lost => "The √{@n} has gone missing. Taking a whole number away can't remove it."
     :wrong_denominator =>
       "I read {typed}. Check the denominator: taking a whole number away doesn't change it."
@@ -194,6 +211,7 @@ fn Step.reason(self, whole: Integer) -> Text {
 
 pub fn Step.clarify(self, misunderstanding: Misunderstanding) -> Text {
   match misunderstanding {
+    :root_in_divisor => "That's equal, but a root is still in a denominator."
     :approximated => "No decimal or plain fraction is exact here. Keep √{@n} in your answer."
     :already_flipped => "That's the leftover flipped. First give me {@quotient()} - {@term} itself."
     :not_a_count => ask_for_count
