@@ -8,7 +8,13 @@ import ./notation { Answer }
 import ./recurrence { compare_with_term, is_below_root }
 import ./surd { Surd, Value }
 
-pub type Question = flip | term | leftover | period
+// A step's questions, in order, each with what the grade calls it.
+pub table Question | label: Str {
+  flip             | "flips"
+  term             | "terms"
+  leftover         | "leftovers"
+  period           | "period"
+}
 
 pub type Verdict = right | wrong(Slip) | not_counted(Misunderstanding)
 

@@ -73,6 +73,7 @@ fn sum_up(lesson: Lesson) {
   }
 
   say("\n{lesson.score.grade()}")
+  if lesson.is_by_hand and lesson.score.by_question() is some(line) { say(line) }
   if fractions.size < lesson.terms_known() { fail ConvergentsTooLarge {} }
 }
 

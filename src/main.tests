@@ -92,3 +92,13 @@ test "--by-hand works with or without a number, and --help describes it" with sc
     expect run_command("--help").stdout.contains("--by-hand  also work out each flip")
   })
 }
+
+test "the grade has a second line only by hand, and only if there's something to grade"
+    with scenarios {
+  with_tool(() => {
+    expect run_command("--by-hand 7", input: "2\nshow\n").stdout
+      .ends_with("hints.\nBy question: terms 1 of 1, leftovers 0 of 1.\n")
+    expect run_command("7", input: "2\nshow\n").stdout.ends_with("hints.\n")
+    expect run_command("--by-hand 7", input: "hint\n").stdout.ends_with("nothing to grade.\n")
+  })
+}

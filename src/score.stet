@@ -42,3 +42,11 @@ pub fn Score.grade(self) -> Text {
     + "with {total.slips.with_noun("slip")}, {total.shown.with_noun("answer")} shown and "
     + "{total.hints.with_noun("hint")}."
 }
+
+// The grade's second line, or none if there's nothing to grade.
+pub fn Score.by_question(self) -> Text? {
+  parts = Question.all
+    .filter(question => @of(question).marked() > 0)
+    .map(question => "{question.label} {@of(question).right} of {@of(question).marked()}")
+  if parts.is_empty() { none } else { "By question: {parts.join(", ")}." }
+}
