@@ -6,6 +6,7 @@ import ./recurrence { Root }
 // The longest numerator that the tutor prints.
 pub const max_digits = 1000
 
+const too_large = Integer.from_int(10).pow(max_digits)
 const places = 12
 const widest_column = 24
 
@@ -32,6 +33,68 @@ pub spec fn is_too_large(root: Root, count: Int) -> Bool {
   fraction(root, count).0 >= big.power(10, max_digits)
 }
 
+pub data Fraction { top: Integer, bottom: Integer }
+
+pub spec fn Fraction.parts(self) -> (Int, Int) { (@top.value(), @bottom.value()) }
+
+pub fn Fraction.is_too_large(self) -> Bool {
+  claim result == (@top.value() >= big.power(10, max_digits))
+
+  @top.compare(too_large) >= 0
+}
+
+// Two convergents in a row, which with one more term give the next.
+pub data Pair { last: Fraction, earlier: Fraction }
+
+pub spec fn Pair.is_before(self, root: Root, step: Int) -> Bool {
+  @last.parts() == fraction(root, step) and @earlier.parts() == fraction(root, step - 1)
+}
+
+// Returns the convergents of the two steps before this one. Before step 0 they're 1/0 and 0/1.
+pub fn Pair.before(expansion: Expansion, step: Size) -> Pair {
+  claim result.is_before(expansion.root, step)
+
+  var pair = Pair {
+    last: Fraction { top: Integer.from_int(1), bottom: Integer.from_int(0) },
+    earlier: Fraction { top: Integer.from_int(0), bottom: Integer.from_int(1) },
+  }
+
+  for done in 0..step {
+    invariant pair.is_before(expansion.root, done)
+
+    pair.advance(expansion.term(done))
+  }
+
+  pair
+}
+
+pub fn Pair.next(self, term: Int) -> Fraction {
+  claim result.top.value() == term * @last.top.value() + @earlier.top.value()
+  claim result.bottom.value() == term * @last.bottom.value() + @earlier.bottom.value()
+
+  Fraction {
+    top: @last.top.mul_int(term).add(@earlier.top),
+    bottom: @last.bottom.mul_int(term).add(@earlier.bottom),
+  }
+}
+
+fn Pair.advance(edit self, term: Int) {
+  next = @next(term)
+  @earlier = replace(edit @last, next)
+}
+
+// Returns what the terms from step 0 to this step come to.
+pub fn at_step(expansion: Expansion, step: Size) -> Fraction {
+  claim result.parts() == fraction(expansion.root, step + 1)
+
+  Pair.before(expansion, step).next(expansion.term(step))
+}
+
+pub fn Convergent.of(ratio: Fraction, n: Int) -> Convergent {
+  (top, bottom) = (ratio.top, ratio.bottom)
+  Convergent { top, bottom, gap: top.mul(top).sub(bottom.mul(bottom).mul_int(n)) }
+}
+
 // Returns the first `count` convergents, or fewer if they grow too large.
 pub fn first(expansion: Expansion, count: Size) -> List<Convergent> {
   claim every at, convergent in result { convergent.is_exact(expansion.root, at + 1) }
@@ -41,23 +104,14 @@ pub fn first(expansion: Expansion, count: Size) -> List<Convergent> {
   claim result.size == count or is_too_large(expansion.root, result.size + 1)
   claim every at in 0..result.size { not is_too_large(expansion.root, at + 1) }
 
-  too_large = Integer.from_int(10).pow(max_digits)
-  var top = Integer.from_int(1), earlier_top = Integer.from_int(0)
-  var bottom = Integer.from_int(0), earlier_bottom = Integer.from_int(1)
-  var convergents = List<Convergent>()
+  var pair = Pair.before(expansion, 0), convergents = List<Convergent>()
   for step in 0..count {
-    invariant convergents.size == step
-    invariant (top.value(), bottom.value()) == fraction(expansion.root, step)
-    invariant (earlier_top.value(), earlier_bottom.value()) == fraction(expansion.root, step - 1)
+    invariant convergents.size == step and pair.is_before(expansion.root, step)
     invariant every at, convergent in convergents { convergent.is_exact(expansion.root, at + 1) }
 
-    term = expansion.term(step)
-    earlier_top = replace(edit top, top.mul_int(term).add(earlier_top))
-    earlier_bottom = replace(edit bottom, bottom.mul_int(term).add(earlier_bottom))
-    if top.compare(too_large) >= 0 { break }
-
-    gap = top.mul(top).sub(bottom.mul(bottom).mul_int(expansion.root.n))
-    convergents.push(Convergent { top, bottom, gap })
+    pair.advance(expansion.term(step))
+    if pair.last.is_too_large() { break }
+    convergents.push(Convergent.of(pair.last, expansion.root.n))
   }
 
   convergents

@@ -34,6 +34,13 @@ test "each square is closer than the last, and on the other side" (n: u32) {
   }
 }
 
+test "a step's convergent is the one that the table gives it" (n: u32, step: u8) {
+  if n.isqrt() * n.isqrt() == n { return }
+  ratio = at_step(Expansion.of(Root.of(n)), step)
+  row = first_of(n, Int(step) + 1).get(step)
+  expect row == if ratio.is_too_large() { none } else { Convergent.of(ratio, n) }
+}
+
 test "they stop at the last that isn't too large" {
   convergents = first_of(2, 5000)
   last = convergents[convergents.size - 1].top
