@@ -1,6 +1,7 @@
 // Decides whether an answer is right, and if it isn't, where it went wrong. Only its value can
 // make it a slip. The way that it's written can only leave it uncounted.
 import big
+import ./convergents { Pair, fraction }
 import ./expansion {
   Expansion, multiples_repeat, repeats_every, true_leftover, true_quotient, true_term,
 }
@@ -13,6 +14,7 @@ pub table Question | label: Str {
   flip             | "flips"
   term             | "terms"
   leftover         | "leftovers"
+  convergent       | "convergents"
   period           | "period"
 }
 
@@ -38,6 +40,10 @@ pub type Slip =
   | wrong_denominator
   | wrong_numerator
   | wrong_leftover
+  | upside_down
+  | last_convergent
+  | term_left_out  // The last two convergents' tops were added, and so were their bottoms.
+  | wrong_convergent
   | period_not_shortest
   | period_false
 
@@ -46,6 +52,8 @@ pub type Misunderstanding =
   | root_in_divisor
   | approximated
   | already_flipped
+  | decimal
+  | not_one_fraction
   | not_a_count
   | term_for_length
 
@@ -53,10 +61,12 @@ pub type Misunderstanding =
 pub spec fn is_correct(answer: Surd, question: Question, expansion: Expansion, step: Int) -> Bool {
   x = true_quotient(expansion.root, step)
   term = true_term(expansion.root, step)
+  (top, bottom) = fraction(expansion.root, step + 1)
   match question {
     :flip => answer.has_value(x.offset, 1, x.denominator)
     :term => answer.has_value(term, 0, 1)
     :leftover => answer.has_value(x.offset - term * x.denominator, 1, x.denominator)
+    :convergent => answer.has_value(top, 0, bottom)
     :period => answer.has_value(expansion.period(), 0, 1)
   }
 }
@@ -65,6 +75,7 @@ pub spec fn is_correct(answer: Surd, question: Question, expansion: Expansion, s
 pub spec fn is_finished(answer: Answer, question: Question) -> Bool {
   match question {
     :flip => not answer.has_root_in_divisor
+    :convergent => answer.is_one_fraction and not answer.has_decimal_point
     :term | :leftover | :period => true
   }
 }
@@ -87,6 +98,7 @@ pub spec fn Slip.is_true_of(self, answer: Value, expansion: Expansion, step: Int
   leftover = number.plus(Value.of_integer(-term))
   (last_offset, last_denominator) = true_leftover(root, step - 1)
   last_leftover = Value { whole: last_offset, roots: 1, denominator: last_denominator }
+  (due, last, earlier) = (fraction(root, step + 1), fraction(root, step), fraction(root, step - 1))
   k = answer.integer()
   match self {
     :not_flipped => answer.equals(last_leftover)
@@ -114,6 +126,10 @@ pub spec fn Slip.is_true_of(self, answer: Value, expansion: Expansion, step: Int
     :wrong_numerator => answer.roots * leftover.denominator == answer.denominator
       and answer.whole * leftover.denominator != leftover.whole * answer.denominator
     :wrong_leftover => not answer.equals(leftover)
+    :upside_down => answer.is_ratio(due.1, due.0)
+    :last_convergent => answer.is_ratio(last.0, last.1)
+    :term_left_out => step >= 2 and answer.is_ratio(last.0 + earlier.0, last.1 + earlier.1)
+    :wrong_convergent => not answer.is_ratio(due.0, due.1)
     :period_not_shortest => answer.is_whole() and k > expansion.period() and repeats_every(root, k)
     :period_false => answer.is_whole() and k >= 1 and not repeats_every(root, k)
   }
@@ -124,6 +140,7 @@ pub spec fn Slip.question(self) -> Question {
     :not_flipped | :wrong_conjugate | :top_lost | :flip_negated | :flip_brackets_missing
       | :wrong_flip => :flip
     :term_not_whole | :term_too_large | :term_too_small => :term
+    :upside_down | :last_convergent | :term_left_out | :wrong_convergent => :convergent
     :period_not_shortest | :period_false => :period
     else => :leftover
   }
@@ -147,6 +164,10 @@ pub spec fn Misunderstanding.is_true_of(
       value.roots == 0 and (question == :flip or (question == :leftover and not value.is_whole()))
     :already_flipped => question == :leftover
       and value.equals(Value { whole: next.offset, roots: 1, denominator: next.denominator })
+    :decimal => question == :convergent and answer.has_decimal_point
+    :not_one_fraction => question == :convergent
+      and not answer.is_one_fraction
+      and is_correct(answer.value, question, expansion, step)
     :not_a_count => question == :period and not (value.is_whole() and value.integer() >= 1)
     :term_for_length => question == :period
       and expansion.period() == 1
@@ -170,7 +191,7 @@ pub spec fn Verdict.is_true_of(
 }
 
 pub fn judge(answer: Answer, question: Question, expansion: Expansion, step: Size) -> Verdict {
-  proved require question != :flip or step >= 1
+  proved require question is not :flip | :convergent or step >= 1
   claim (result is :right) == earns_mark(answer, question, expansion, step)
   claim result.is_true_of(answer, question, expansion, step)
 
@@ -181,6 +202,7 @@ pub fn judge(answer: Answer, question: Question, expansion: Expansion, step: Siz
     :flip => judge_flip(answer, expansion, step)
     :term => judge_term(answer, expansion, step)
     :leftover => judge_leftover(answer, expansion, step)
+    :convergent => judge_convergent(answer, expansion, step)
     :period => judge_period(answer, expansion)
   }
 }
@@ -265,6 +287,28 @@ fn has_numerator(answer: Surd, offset: Int) -> Bool {
   division.remainder.is_zero()
     and division.quotient.compare(big.Integer.from_int(0)) > 0
     and answer.whole.compare(answer.roots.mul_int(offset)) == 0
+}
+
+fn judge_convergent(answer: Answer, expansion: Expansion, step: Size) -> Verdict {
+  proved require step >= 1
+  claim (result is :not_counted(:decimal)) == answer.has_decimal_point
+  claim answer.has_decimal_point
+    or is_correct(answer.value, :convergent, expansion, step)
+      == (result is :right | :not_counted(:not_one_fraction))
+  claim result.is_true_of(answer, :convergent, expansion, step)
+
+  if answer.has_decimal_point { return :not_counted(:decimal) }
+  pair = Pair.before(expansion, step)
+  due = pair.next(expansion.term(step))
+  if answer.value.is_ratio(due.top, due.bottom) {
+    return if answer.is_one_fraction { :right } else { :not_counted(:not_one_fraction) }
+  }
+
+  if answer.value.is_ratio(due.bottom, due.top) { return :wrong(:upside_down) }
+  if answer.value.is_ratio(pair.last.top, pair.last.bottom) { return :wrong(:last_convergent) }
+  added = pair.next(1)
+  if step >= 2 and answer.value.is_ratio(added.top, added.bottom) { return :wrong(:term_left_out) }
+  :wrong(:wrong_convergent)
 }
 
 // The verdict is the same at every step, so a student who sees the period early is right too.

@@ -77,6 +77,30 @@ test "a leftover is right in any terms, and wrong if it's off by a hair" (n: u16
   }
 }
 
+// √19's convergents begin 4, 9/2, 13/3 and 48/11.
+test "a convergent is right in any terms, once it's one fraction" {
+  expect verdict(19, 3, :convergent, each("48/11", "96 / 22", "((48)/(11))")) == :right
+  expect verdict(7, 1, :convergent, each("3", "(3)", "6/2")) == :right
+  expect verdict(19, 3, :convergent, each("4 + 4/11", "4+1/(2+1/(1+1/3))", "48r/(11r)"))
+    == :not_counted(:not_one_fraction)
+  expect verdict(19, 3, :convergent, each("4.36", "48.0/11", "11./48", "0.5r"))
+    == :not_counted(:decimal)
+}
+
+test "each slip in a convergent is told apart, however it's written" {
+  expect verdict(19, 3, :convergent, each("11/48", "1/(48/11)")) == :wrong(:upside_down)
+  expect verdict(19, 3, :convergent, each("13/3", "4 + 1/3")) == :wrong(:last_convergent)
+  expect verdict(19, 3, :convergent, each("22/5", "(13+9)/(3+2)")) == :wrong(:term_left_out)
+  expect verdict(19, 3, :convergent, each("47/11", "-48/11", "0", "48/11 + r"))
+    == :wrong(:wrong_convergent)
+}
+
+// √41's convergents begin 6, 13/2 and 32/5.
+test "a term is only said to be left out from step 2 on" {
+  expect verdict(41, 1, :convergent, "7") == :wrong(:wrong_convergent)
+  expect verdict(41, 2, :convergent, "19/3") == :wrong(:term_left_out)
+}
+
 // √13 is [3; 1, 1, 1, 1, 6, …].
 test "only the shortest true period is right, at any step" {
   step = each(1, 4, 5, 12)

@@ -1,4 +1,5 @@
 // Each question has two hints: a nudge that gives the method, and then most of the working.
+import ./convergents { Pair }
 import ./grading { Question }
 import ./wording { Step }
 
@@ -9,6 +10,9 @@ pub fn nudge(question: Question, step: Step) -> Text {
     :term => "Put {step.floor} in place of √{step.n}, and round the result down."
     :leftover if step.denominator == 1 => "Take the term away, and leave √{step.n} as it is."
     :leftover => "Write the term as a fraction over {step.denominator}, and take it away."
+    :convergent if step.number == 1 =>
+      "Add 1 over this term to step 0's term, and make one fraction."
+    :convergent => "Multiply the last convergent's top by the term, and add the top before it. Do the bottoms alike."
     :period => "Compare leftovers, not terms. Once a leftover comes back, all that follows repeats."
   }
 }
@@ -32,6 +36,12 @@ pub fn working(question: Question, step: Step) -> Text {
     :leftover => {
       top = "(√{step.n} + {step.offset} - {step.term * step.denominator})"
       "Tidy up {over(top, step)}."
+    }
+    :convergent => {
+      Pair { last, earlier } = Pair.before(step.expansion, step.number)
+      top = "{step.term} × {last.top} + {earlier.top}"
+      if step.number == 1 { return "Work out ({top})/{step.term}." }
+      "Work out ({top})/({step.term} × {last.bottom} + {earlier.bottom})."
     }
     :period => {
       if not step.expansion.has_come_around(step.number) {

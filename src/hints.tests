@@ -21,6 +21,11 @@ test "the working for a leftover sets out the subtraction" {
   expect working_for_seven(:leftover, 4) == "Write down √7 + 2 - 4."
 }
 
+test "the working for a convergent sets out the recurrence" {
+  expect working_for_seven(:convergent, 1) == "Work out (1 × 2 + 1)/1."
+  expect working_for_seven(:convergent, 4) == "Work out (4 × 8 + 5)/(4 × 3 + 2)."
+}
+
 test "the working for the period waits until it has come around" {
   expect working_for_seven(:period, 3) == "No leftover has come back yet, so keep going."
   expect working_for_seven(:period, each(4, 9)).starts_with("Step 4 left what step 0 did.")

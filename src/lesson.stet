@@ -8,7 +8,7 @@ import ./wording { Step }
 
 pub type Lesson {
   pub readonly expansion: Expansion,
-  pub readonly is_by_hand: Bool,  // The student does the flips too.
+  pub readonly is_by_hand: Bool,  // The student does the flips and the convergents too.
   pub readonly step: Size = 0,
   pub readonly question: Question = :term,
   pub readonly score: Score = Score {},
@@ -18,8 +18,8 @@ pub type Lesson {
   // Step 0 isn't part of the cycle, so it has no question about the period.
   claim @question != :period or @step >= 1
 
-  // Nor does it have a flip, which is only asked for by hand.
-  claim @question != :flip or (@is_by_hand and @step >= 1)
+  // Nor does it have a flip or a convergent, which are only asked for by hand.
+  claim @question is not :flip | :convergent or (@is_by_hand and @step >= 1)
 
   // A lesson stays on its question or goes on to the next, and its number and its mode never
   // change.
@@ -29,7 +29,8 @@ pub type Lesson {
       and (@place() == (old self).place() or @place() == (old self).next_place())
   }
 
-  // No flip, term or leftover is skipped. Each one that's passed was either answered or shown.
+  // No flip, term, leftover or convergent is skipped. Each one that's passed was either answered or
+  // shown.
   claim every pub method { @unaccounted_for() == (old self).unaccounted_for() }
 
 spec fn Lesson.place(self) -> (Int, Question) { (@step, @question) }
@@ -38,7 +39,8 @@ spec fn Lesson.next_place(self) -> (Int, Question) {
   match @question {
     :flip => (@step, :term)
     :term => (@step, :leftover)
-    :leftover if @step >= 1 => (@step, :period)
+    :leftover if @step >= 1 => (@step, if @is_by_hand { :convergent } else { :period })
+    :convergent => (@step, :period)
     :leftover | :period => (@step + 1, if @is_by_hand { :flip } else { :term })
   }
 }
@@ -46,15 +48,18 @@ spec fn Lesson.next_place(self) -> (Int, Question) {
 // The questions that are behind the student, less those answered or shown. A period that she put
 // off isn't one of them.
 spec fn Lesson.unaccounted_for(self) -> Int {
-  in_this_step = match @question {
-    :flip => -1
-    :term => 0
-    :leftover => 1
-    :period => if @is_over { 3 } else { 2 }
+  per_step = if @is_by_hand { 4 } else { 2 }
+  through_this_step = 2 + per_step * @step
+  to_come = match @question {
+    :flip => 4
+    :term => if @is_by_hand and @step >= 1 { 3 } else { 2 }
+    :leftover => if @is_by_hand and @step >= 1 { 2 } else { 1 }
+    :convergent => 1
+    :period => 0
   }
 
-  per_step = if @is_by_hand { 3 } else { 2 }
-  per_step * @step + in_this_step - @score.total().right - @score.total().shown
+  behind = through_this_step - to_come + if @is_over { 1 } else { 0 }
+  behind - @score.total().right - @score.total().shown
 }
 
 pub fn Lesson.new(take expansion: Expansion, is_by_hand: Bool) -> Lesson {
@@ -75,7 +80,8 @@ fn Lesson.current(self) -> Step { Step.of(@expansion, @step) }
 
 fn Lesson.instructions(self) -> Text {
   n = @expansion.root.n
-  by_hand = "From step 1 on, you also give the flip, with no root in its denominator.\n"
+  by_hand = "From step 1 on, you also give the flip, with no root in its denominator, and the\n"
+    + "convergent, as one fraction.\n"
   """
     At each step, give the term (the whole part) and then exactly what's left over.
     Write √{n} as sqrt({n}) or just r, as in (r - 5)/9. Any equal form will do.
@@ -90,6 +96,7 @@ pub fn Lesson.prompt(self) -> Text {
     :flip => "Flipped? "
     :term => "Term (the whole part)? "
     :leftover => "What's left over? "
+    :convergent => "Convergent? "
     :period => "Has the pattern come around? Type its length, or Enter if not: "
   }
 }
@@ -224,8 +231,12 @@ fn Lesson.move_on(edit self) -> Text {
     :leftover => {
       answer = "{step.leftover()} is left over."
       if @step == 0 { return "{answer}\n{@next_step()}" }
-      @question = :period
+      @question = if @is_by_hand { :convergent } else { :period }
       "{answer}\n{step.terms_so_far()}"
+    }
+    :convergent => {
+      @question = :period
+      step.state_convergent()
     }
     :period => {
       @is_over = true

@@ -116,3 +116,15 @@ test "by hand, a step opens with its flip, which stays open until it's finished"
   expect lesson.score.flips == Tally { right: 1, slips: 1, hints: 1 }
   expect lesson.respond("hint").starts_with("Put 2 in place of √7")
 }
+
+test "by hand, the convergent comes between the leftover and the period" {
+  var lesson = lesson_after(19, ["4", "r-4", "(r+4)/3", "2", "(r-2)/3"], is_by_hand: true)
+  expect lesson.respond(each("4 + 1/2", "4.5", "4 1/2", "", "yes")).ends_with("(Not counted.)")
+  expect lesson.question == :convergent and lesson.score.convergents == Tally {}
+
+  expect lesson.respond("hint").starts_with("Add 1 over this term")
+  expect lesson.respond("2/9") == "That's upside down."
+  expect lesson.respond("18/4") == "Right. The convergent is 9/2, and 9² - 19 × 2² = 5."
+  expect lesson.score.convergents == Tally { right: 1, slips: 1, hints: 1 }
+  expect lesson.respond("hint").starts_with("Compare leftovers")
+}

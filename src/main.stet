@@ -18,7 +18,7 @@ claim never uses isqrt.Python except [isqrt.floor_root]
 // Walks you through the continued fraction of a square root, and asks you to spot its period.
 data Options {
   number: Text?,  // the whole number whose root to expand; leave it out for suggestions
-  by_hand: Bool,  // also work out each flip yourself
+  by_hand: Bool,  // also work out each flip and each convergent yourself
 }
 
 Options is cli.Cli { number as "NUMBER" }

@@ -20,6 +20,7 @@ pub data Score {
   flips: Tally = Tally {},
   terms: Tally = Tally {},
   leftovers: Tally = Tally {},
+  convergents: Tally = Tally {},
   period: Tally = Tally {},
 }
 
@@ -28,11 +29,14 @@ pub fn Score.of(self, question: Question) -> edit Tally {
     :flip => @flips
     :term => @terms
     :leftover => @leftovers
+    :convergent => @convergents
     :period => @period
   }
 }
 
-pub fn Score.total(self) -> Tally { @flips.plus(@terms).plus(@leftovers).plus(@period) }
+pub fn Score.total(self) -> Tally {
+  @flips.plus(@terms).plus(@leftovers).plus(@convergents).plus(@period)
+}
 
 pub fn Score.grade(self) -> Text {
   total = @total()

@@ -42,6 +42,10 @@ pub spec fn Value.of_integer(k: Int) -> Value { Value { whole: k, roots: 0, deno
 
 pub spec fn Value.is_integer(self, k: Int) -> Bool { @roots == 0 and @whole == k * @denominator }
 
+pub spec fn Value.is_ratio(self, top: Int, bottom: Int) -> Bool {
+  @equals(Value { whole: top, roots: 0, denominator: bottom })
+}
+
 pub spec fn Value.is_whole(self) -> Bool {
   @roots == 0 and @denominator != 0 and @whole % @denominator == 0
 }
@@ -76,6 +80,13 @@ pub fn Surd.equals(self, whole: Int, roots: Int, denominator: Int) -> Bool {
 
   @whole.mul_int(denominator).compare(@denominator.mul_int(whole)) == 0
     and @roots.mul_int(denominator).compare(@denominator.mul_int(roots)) == 0
+}
+
+pub fn Surd.is_ratio(self, top: Integer, bottom: Integer) -> Bool {
+  require not bottom.is_zero()
+  claim result == @has_value(top.value(), 0, bottom.value())
+
+  @is_rational() and @whole.mul(bottom).compare(@denominator.mul(top)) == 0
 }
 
 pub fn Surd.of(whole: Int, roots: Int, denominator: Int) -> Surd {

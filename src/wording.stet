@@ -1,5 +1,6 @@
 // What the tutor says about a step, and about the period.
 import big { Integer }
+import ./convergents { Convergent }
 import ./expansion {
   Expansion, first_leftover_returns, multiples_repeat, repeats_every, true_leftover, true_quotient,
   true_term,
@@ -73,6 +74,11 @@ pub fn Step.flip_working(self) -> Text {
   "{@upturned()}{cleared} = {@quotient()}"
 }
 
+pub fn Step.state_convergent(self) -> Text {
+  Convergent { top, bottom, gap } = Convergent.of(convergents.at_step(@expansion, @number), @n)
+  "The convergent is {top}/{bottom}, and {top}² - {@n} × {bottom}² = {gap}."
+}
+
 // Says where an answer went wrong.
 pub fn Step.explain(self, slip: Slip, answer: Surd) -> Text {
   proved require slip.is_true_of(answer.value(), @expansion, @number)
@@ -103,6 +109,11 @@ pub fn Step.explain(self, slip: Slip, answer: Surd) -> Text {
       "I read {typed}. Check the denominator: taking a whole number away doesn't change it."
     :wrong_numerator => "I read {typed}. The √{@n} part is right, so check the number beside it."
     :wrong_leftover => "I read {typed}, which isn't {@quotient()} - {@term}."
+    :upside_down => "That's upside down."
+    :last_convergent => "That's the last step's convergent. Use the term {@term} too."
+    :term_left_out =>
+      "Multiply the last convergent's top and bottom by the term {@term} before you add."
+    :wrong_convergent => "I read {typed}, which isn't what the terms so far come to."
     :period_not_shortest =>
       "The terms do repeat every {typed}, but they repeat sooner than that too."
     :period_false => @refutation_text(@refute_period(whole_number(answer)))
@@ -214,6 +225,8 @@ pub fn Step.clarify(self, misunderstanding: Misunderstanding) -> Text {
     :root_in_divisor => "That's equal, but a root is still in a denominator."
     :approximated => "No decimal or plain fraction is exact here. Keep √{@n} in your answer."
     :already_flipped => "That's the leftover flipped. First give me {@quotient()} - {@term} itself."
+    :decimal => "Decimals aren't marked here. Write one fraction."
+    :not_one_fraction => "That's equal. Now write it as one fraction."
     :not_a_count => ask_for_count
     :term_for_length => "If you mean that the term {@term} repeats, tell me how many terms that is."
   }
