@@ -1,4 +1,5 @@
 // A lesson on one number: which question is open, and the score so far.
+import ./convergents
 import ./expansion { Expansion }
 import ./grading { Question, earns_mark }
 import ./hints
@@ -74,6 +75,14 @@ pub fn Lesson.new(take expansion: Expansion, is_by_hand: Bool) -> Lesson {
 pub fn Lesson.terms_known(self) -> Size {
   if @is_over { return max(@step + 1, 8) }
   if @question is :flip | :term { @step } else { @step + 1 }
+}
+
+// Whether the open question is for a convergent that's too large to ask for.
+pub fn Lesson.is_cut_short(self) -> Bool {
+  claim result
+    == (@question == :convergent and convergents.is_too_large(@expansion.root, @step + 1))
+
+  @question == :convergent and convergents.at_step(@expansion, @step).is_too_large()
 }
 
 fn Lesson.current(self) -> Step { Step.of(@expansion, @step) }

@@ -48,12 +48,17 @@ fn pick(given: Text?) -> Root? {
 }
 
 fn teach(edit lesson: Lesson) {
-  // The lesson gets each reply as it was given, and goes on until it's over or the student leaves.
+  // The lesson gets each reply as it was given, and goes on until it ends or the student leaves.
   claim before Lesson.respond(_, typed) { last ask returned some(reply) and reply == typed }
-  claim if succeeds { lesson.is_over or last ask returned none }
+  claim if succeeds {
+    lesson.is_over or lesson.is_cut_short() or last ask returned none
+  }
 
   say(lesson.opening())
-  while not lesson.is_over and ask(lesson.prompt()) is some(typed) { say(lesson.respond(typed)) }
+  while not lesson.is_over and not lesson.is_cut_short() {
+    typed = ask(lesson.prompt()) else return
+    say(lesson.respond(typed))
+  }
 }
 
 data ConvergentsTooLarge {}

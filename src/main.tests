@@ -62,6 +62,25 @@ test "convergents that grow too large stop the tutor, after the grade" with scen
   })
 }
 
+test "by hand, a convergent that's too large ends the lesson before it's asked for" with scenarios {
+  with_tool(() => {
+    shown = "show\nshow\n" + "show\nshow\nshow\nshow\n\n".repeat(120)
+    result = run_command("--by-hand 250000000000000001", input: shown)
+    expect result.exit_code == 1
+    expect result.stderr
+      == "roots: The next convergent has over 1,000 digits, which is too large to handle, so I'm stopping.\n"
+
+    // Step 110's numerator has 999 digits.
+    expect result.stdout.contains(", …]\n\nSquaring the convergents")
+    expect result.stdout.count(" 250000000000000001 + 1/")
+        + result.stdout.count(" 250000000000000001 - 1")
+      == 111
+    expect result.stdout.ends_with(
+      "By question: flips 0 of 111, terms 0 of 112, leftovers 0 of 112, convergents 0 of 110.\n"
+    )
+  })
+}
+
 test "it asks until it gets a number that has a period" with scenarios {
   with_tool(() => {
     output = run_command("", input: "-7\n16\n17\n").stdout
