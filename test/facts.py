@@ -4,6 +4,7 @@
 A careless student asks for every hint and makes every slip at each step. Each line of each reply
 has to be one of the sentences below, and has to hold by this script's own arithmetic.
 """
+import collections
 import functools
 import math
 import os
@@ -12,11 +13,13 @@ import subprocess
 from fractions import Fraction
 from types import SimpleNamespace
 
-from numbers_with_roots import Number, expand, read
+from numbers_with_roots import Number, expand, fold, read
 
 PROMPTS = {
+    "flip": "Flipped? ",
     "term": "Term (the whole part)? ",
     "leftover": "What's left over? ",
+    "convergent": "Convergent? ",
     "period": "Has the pattern come around? Type its length, or Enter if not: ",
 }
 
@@ -40,6 +43,43 @@ def is_heading(s, step, equation):
     return step == s.step + 1 and all(side == 1 / s.left for side in sides)
 
 
+def is_heading_by_hand(s, step, left):
+    return step == s.step + 1 and left == s.left
+
+
+def flip_slips(s):
+    """Returns the value of each named slip, in the order that they're tried."""
+    last = s.leftovers[s.step - 1]
+    conjugate = s.root - last.a / last.b
+    denominator = conjugate / s.x
+    return {
+        "leftover": last,
+        "sign": last / last.b / denominator,
+        "top": 1 / (last / last.b),
+        "negative": -1 / last,
+        "brackets": s.root + s.x.a,
+    }
+
+
+def convergent(s, steps_back=0):
+    return fold(s.terms[: s.step + 1 - steps_back])
+
+
+def convergent_slips(s):
+    slips = {"upside down": 1 / convergent(s), "last": convergent(s, 1)}
+    if s.step >= 2:
+        (a, b), (c, d) = (convergent(s, back).as_integer_ratio() for back in [1, 2])
+        slips["added"] = Fraction(a + c, b + d)
+    return slips
+
+
+def first_slip(s):
+    """Names the first slip that fits a wrong flip or convergent."""
+    right, slips = (s.x, flip_slips(s)) if s.question == "flip" else (convergent(s), convergent_slips(s))
+    assert s.answer != right and (s.answer.b != 0 if s.question == "flip" else "." not in s.line)
+    return next((name for name, value in slips.items() if s.answer == value), "other")
+
+
 def lists(s, terms, last):
     return terms == ", ".join(map(str, s.terms[1 : last + 1]))
 
@@ -47,6 +87,51 @@ def lists(s, terms, last):
 # In a sentence, # is an integer, @ is a number that may have a root in it, and * is any text. Its
 # test is given the situation s, and then each of those.
 SENTENCES = {
+    "flip": {
+        "Right. *": lambda s, equation: not s.is_unfinished and all(
+            read(side, s.n) == 1 / s.leftovers[s.step - 1] == s.answer for side in equation.split(" = ")
+        ),
+        "That's equal, but a root is still in a denominator. (Not counted.)": lambda s:
+            s.answer == s.x and s.is_unfinished,
+        "No decimal or plain fraction is exact here. Keep @ in your answer. (Not counted.)":
+            lambda s, root: root == s.root and s.answer.b == 0,
+        "That's what was left over. Work out 1 over it.": lambda s: first_slip(s) == "leftover",
+        "Check the sign: the conjugate of @ is @.": lambda s, top, conjugate:
+            first_slip(s) == "sign" and top + conjugate == 2 * s.root and conjugate == s.x / s.x.b,
+        "You lost the # on top of @.": lambda s, top, x:
+            first_slip(s) == "top" and x == s.x == top * s.answer,
+        "That's negative. The denominator is # - #², and not the reverse.": lambda s, n, k:
+            first_slip(s) == "negative" and s.answer < 0 and n == s.n and k == s.x.a / s.x.b,
+        "Put the numerator in brackets, or only its last part gets divided.": lambda s:
+            first_slip(s) == "brackets",
+        "I read @, which isn't 1 over @.": lambda s, typed, last:
+            first_slip(s) == "other" and typed == s.answer and last == 1 / s.x,
+        "Turn it upside down, and multiply top and bottom by the conjugate of its numerator.":
+            lambda s: s.answer is None,
+        "@ is @/(# - #²). Tidy that up.": lambda s, x, top, n, k: x == s.x == top / (n - k * k),
+    },
+    "convergent": {
+        "Right. The convergent is #/#, and #² - # × #² = #.": lambda s, top, bottom, p, n, q, gap:
+            (top, bottom) == (p, q) == convergent(s).as_integer_ratio() and n == s.n
+            and gap == p * p - n * q * q and s.answer == convergent(s) and not s.is_unfinished,
+        "That's equal. Now write it as one fraction. (Not counted.)": lambda s:
+            s.answer == convergent(s) and s.is_unfinished and "." not in s.line,
+        "Decimals aren't marked here. Write one fraction. (Not counted.)": lambda s: "." in s.line,
+        "That's upside down.": lambda s: first_slip(s) == "upside down",
+        "That's the last step's convergent. Use the term # too.": lambda s, term:
+            first_slip(s) == "last" and term == s.term,
+        "Multiply the last convergent's top and bottom by the term # before you add.":
+            lambda s, term: first_slip(s) == "added" and term == s.term,
+        "I read @, which isn't what the terms so far come to.": lambda s, typed:
+            first_slip(s) == "other" and typed == s.answer,
+        "Add 1 over this term to step 0's term, and make one fraction.": lambda s:
+            s.terms[0] + Fraction(1, s.term) == convergent(s),
+        "Multiply the last convergent's top by the term, and add the top before it. Do the bottoms alike.":
+            lambda s: s.step >= 2,
+        "Work out (# × # + #)/#.": lambda s, a, b, c, d: Fraction(a * b + c, d) == convergent(s),
+        "Work out (# × # + #)/(# × # + #).": lambda s, a, b, c, d, e, f:
+            Fraction(a * b + c, d * e + f) == convergent(s) and a == d == s.term,
+    },
     "term": {
         "Right. @ is between # and #, so the term is #.": lambda s, x, low, high, term:
             x == s.x and low < x < high == low + 1 and term == low == s.answer,
@@ -75,6 +160,7 @@ SENTENCES = {
     "leftover": {
         "Right. @ is left over.": lambda s, left: left == s.left == s.answer,
         "Step #. Flip what was left: *": is_heading,
+        "Step #. Flip @, and clear the root from the denominator.": is_heading_by_hand,
         "So far @ = [#; *, …]": lambda s, root, first, terms:
             root == s.root and first == s.terms[0] and lists(s, terms, s.step),
         "That's the number you started with. Take the term # away.": lambda s, term:
@@ -138,6 +224,7 @@ SENTENCES = {
         "On we go, but look back: one of your leftovers has already come up again.":
             has_come_around,
         "Step #. Flip what was left: *": is_heading,
+        "Step #. Flip @, and clear the root from the denominator.": is_heading_by_hand,
     },
 }
 
@@ -164,6 +251,11 @@ def check(s, line):
 
 def wrong_answers(s):
     """Returns what the student tries before she gets it right. A few may be right by chance."""
+    if s.question == "flip":
+        return [*flip_slips(s).values(), 0, s.term, s.x.a, s.x + 1, 2 * s.x, s.x - 2 * s.root * s.x.b]
+    if s.question == "convergent":
+        right = convergent(s)
+        return [*convergent_slips(s).values(), 0, -right, s.root + right, right + Fraction(1, 10**60)]
     if s.question == "term":
         return [-3, 0, s.term - 1, s.term + 1, s.term + 2, 10**30, s.x, s.term + Fraction(1, 2)]
     if s.question == "period":
@@ -175,7 +267,22 @@ def wrong_answers(s):
     ]
 
 
-def plan(n):
+def unfinished_forms(question, answer):
+    """Returns ways to write this value that can't earn a mark."""
+    if question == "flip":
+        return [f"({answer})/√1", f"7({answer})r ÷ (7r)"]
+    if question == "convergent":
+        return [f"{answer - 1} + 1", f"1.0*({answer})"]
+    return []
+
+
+def questions(step, by_hand):
+    if step == 0:
+        return ["term", "leftover"]
+    return list(PROMPTS) if by_hand else ["term", "leftover", "period"]
+
+
+def plan(n, by_hand):
     """Yields each line that the student types, with the situation that she types it in."""
     steps = expand(n)
     period = len(steps) - 1
@@ -187,29 +294,38 @@ def plan(n):
     last = period + 2  # She goes on past the period, to hear what the tutor says about that.
     for step in range(last + 1):
         term, left = terms[step], leftovers[step]
-        for question, right in [("term", term), ("leftover", left), ("period", period)][: step + 2]:
+        rights = dict(
+            flip=left + term, term=term, leftover=left, convergent=fold(terms[: step + 1]), period=period
+        )
+        for question in questions(step, by_hand):
+            right = rights[question]
             here = dict(lesson, step=step, question=question, term=term, left=left, x=left + term)
             s = SimpleNamespace(**here, answer=None)
             yield from [("hint", s), ("hint", s)]
             moves_on = question == "period" and step < last
             answers = [each for each in wrong_answers(s) if each != right]
+            for each in answers + [right]:
+                answer = Number(0, 0, n) + each
+                for line in unfinished_forms(question, answer):
+                    yield line, SimpleNamespace(**here, answer=answer, line=line, is_unfinished=True)
             for each in answers if moves_on else answers + [right]:
                 answer = Number(0, 0, n) + each
-                yield str(answer), SimpleNamespace(**here, answer=answer)
+                line = str(answer)
+                yield line, SimpleNamespace(**here, answer=answer, line=line, is_unfinished=False)
             if moves_on:
                 yield "", s
 
 
-def work(n):
-    turns = list(plan(n))
+def work(n, by_hand):
+    turns = list(plan(n, by_hand))
     typed = "".join(f"{line}\n" for line, _ in turns)
-    command = [os.environ["PROGRAM"], str(n)]
+    command = [os.environ["PROGRAM"], *["--by-hand"] * by_hand, str(n)]
     done = subprocess.run(command, input=typed, capture_output=True, encoding="utf-8", timeout=60)
     lesson, summary = done.stdout.split("\nSquaring the convergents")
     parts = re.split("(" + "|".join(map(re.escape, PROMPTS.values())) + ")", lesson)
     assert done.returncode == 0 and parts[1::2] == [PROMPTS[s.question] for _, s in turns], n
 
-    right = slips = 0
+    marks, slips_by_question = collections.Counter(), collections.Counter()
     for (line, s), part in zip(turns, parts[2::2]):
         echo, *reply = part.split("\n")
         assert echo == line and any(reply), n
@@ -217,13 +333,20 @@ def work(n):
             check(s, sentence)
         if line == "":
             assert ("look back" in part) == has_come_around(s), n
-        right += reply[0].startswith("Right.")
-        slips += s.answer is not None and not re.match(r"Right\.|.*\(Not counted\.\)", reply[0])
+        marks[s.question] += reply[0].startswith("Right.")
+        if s.answer is not None and not re.match(r"Right\.|.*\(Not counted\.\)", reply[0]):
+            slips_by_question[s.question] += 1
 
+    right, slips = marks.total(), slips_by_question.total()
+    by_question = ", ".join(
+        f"{kind}{'s' * (kind != 'period')} {marks[kind]} of {marks[kind] + slips_by_question[kind]}"
+        for kind in PROMPTS
+    )
     hints = sum(line == "hint" for line, _ in turns)
     assert summary.endswith(
         f"Grade: {right} right out of {right + slips} ({100 * right // (right + slips)}%), "
-        f"with {slips} slips, 0 answers shown and {hints} hints.\n"
+        f"with {slips:,} slips, 0 answers shown and {hints} hints.\n"
+        + (f"By question: {by_question}.\n" if by_hand else "")
     ), n
     if pell := re.search(r"(\d+)² - (\d+) × (\d+)² = 1,", summary):
         assert int(pell[1]) ** 2 - n * int(pell[3]) ** 2 == 1 and int(pell[2]) == n, n
@@ -231,6 +354,7 @@ def work(n):
 
 for n in [*range(2, 62), 94, 999_999_999_999_999_999, 999_999_998_000_000_002]:
     if math.isqrt(n) ** 2 != n:
-        work(n)
+        work(n, by_hand=False)
+        work(n, by_hand=True)
 
 assert not unheard, unheard

@@ -24,6 +24,14 @@ def expand(n):
         a, b = a / norm, -b / norm
 
 
+def fold(terms):
+    """Works out a continued fraction from its last term back, and not by the tutor's recurrence."""
+    top, bottom = terms[-1], 1
+    for term in reversed(terms[:-1]):
+        top, bottom = term * top + bottom, top
+    return Fraction(top, bottom)
+
+
 @functools.total_ordering
 class Number:
     def __init__(self, a, b, n):

@@ -4,13 +4,14 @@
 She holds a number as two fractions, a + b√n, and knows nothing of the tutor's recurrence. She
 writes each leftover in a different form, and tries every length up to the period.
 """
+import itertools
 import math
 import os
 import re
 import subprocess
 from fractions import Fraction
 
-from numbers_with_roots import expand
+from numbers_with_roots import expand, fold
 
 
 def forms(a, b, n):
@@ -27,14 +28,6 @@ def listed(terms):
     if len(terms) > 60:
         terms = [*terms[:20], f"…{len(terms) - 40} more…", *terms[-20:]]
     return ", ".join(map(str, terms))
-
-
-def fold(terms):
-    """Works out a continued fraction from its last term back, and not by the tutor's recurrence."""
-    value = Fraction(terms[-1])
-    for term in reversed(terms[:-1]):
-        value = term + 1 / value
-    return value
 
 
 def work(n, wrong_lengths):
@@ -69,6 +62,33 @@ def work(n, wrong_lengths):
     return done, len(rows), period
 
 
+def work_to_the_limit(n):
+    """Works by hand, with no slips and no period, until a convergent has over 1,000 digits."""
+    first, *cycle = expand(n)
+    terms, lines = [first[0]], [first[0], forms(*first[1:], n)[0]]
+    for term, a, b in itertools.cycle(cycle):
+        terms.append(term)
+        lines += [f"{a + term} + ({b})r", term, forms(a, b, n)[len(terms) % 5]]
+        top, bottom = fold(terms).as_integer_ratio()
+        if len(str(top)) > 1000:
+            break
+        lines += [f"{7 * top}/{7 * bottom}", ""]
+
+    typed = "".join(f"{line}\n" for line in lines + [f"{top}/{bottom}"])
+    done = subprocess.run(
+        [os.environ["PROGRAM"], "--by-hand", str(n)],
+        input=typed, capture_output=True, encoding="utf-8", timeout=120,
+    )
+    steps = len(terms) - 1
+    assert done.returncode == 1 and "over 1,000 digits" in done.stderr, n
+    assert done.stdout.count("Convergent? ") == steps - 1, n
+    assert len(re.findall(r"^  \d+/\d+ ", done.stdout, re.M)) == steps, n
+    assert done.stdout.endswith(
+        f"By question: flips {steps} of {steps}, terms {steps + 1} of {steps + 1}, "
+        f"leftovers {steps + 1} of {steps + 1}, convergents {steps - 1} of {steps - 1}.\n"
+    ), n
+
+
 for n in [*range(2, 140), 991, 999_999_999_999_999_999, 999_999_998_000_000_002]:
     if math.isqrt(n) ** 2 != n:
         done, rows, period = work(n, wrong_lengths=True)
@@ -77,3 +97,6 @@ for n in [*range(2, 140), 991, 999_999_999_999_999_999, 999_999_998_000_000_002]
 # This period has 12,352 terms, and the convergents outgrow their limit long before its end.
 done, rows, period = work(1_000_000_007, wrong_lengths=False)
 assert done.returncode == 1 and "too large to handle" in done.stderr and 1000 < rows < period
+
+for n in [2, 1_000_000_007, 999_999_999_999_999_999]:
+    work_to_the_limit(n)
