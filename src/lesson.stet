@@ -1,7 +1,7 @@
 // A lesson on one number: which question is open, and the score so far.
 import ./convergents
 import ./expansion { Expansion }
-import ./grading { Question, earns_mark }
+import ./grading { Question, earns_mark, is_correct }
 import ./hints
 import ./notation { Answer, Unreadable }
 import ./score { Score }
@@ -60,7 +60,7 @@ spec fn Lesson.unaccounted_for(self) -> Int {
   }
 
   behind = through_this_step - to_come + if @is_over { 1 } else { 0 }
-  behind - @score.total().right - @score.total().shown
+  behind - @score.right() - @score.shown()
 }
 
 pub fn Lesson.new(take expansion: Expansion, is_by_hand: Bool) -> Lesson {
@@ -101,6 +101,10 @@ fn Lesson.instructions(self) -> Text {
 pub fn Lesson.opening(self) -> Text { "{@instructions()}\n\n{@current().heading()}" }
 
 pub fn Lesson.prompt(self) -> Text {
+  // A convergent that's too large is never asked for.
+  proved require @question != :convergent
+    or not convergents.is_too_large(@expansion.root, @step + 1)
+
   match @question {
     :flip => "Flipped? "
     :term => "Term (the whole part)? "
@@ -114,6 +118,13 @@ pub fn Lesson.prompt(self) -> Text {
 spec fn gave_correct_answer(lesson: Lesson) -> Bool {
   any notation.read(_, _) returned answer {
     earns_mark(answer, lesson.question, lesson.expansion, lesson.step)
+  }
+}
+
+// Whether a line was read that has the right value, finished or not.
+spec fn gave_equal_answer(lesson: Lesson) -> Bool {
+  any notation.read(_, _) returned answer {
+    is_correct(answer.value, lesson.question, lesson.expansion, lesson.step)
   }
 }
 
@@ -131,8 +142,7 @@ pub fn Lesson.respond(edit self, typed: Str) -> Text {
   claim notation.read.calls.size == if is_command { 0 } else { 1 }
 
   // A correct answer earns its mark, and nothing else does.
-  claim @score.total().right
-    == was.score.total().right + if gave_correct_answer(was) { 1 } else { 0 }
+  claim @score.right() == was.score.right() + if gave_correct_answer(was) { 1 } else { 0 }
 
   // Every answer that's read is judged, against the open question.
   claim grading.judge.calls.size == if notation.read returned _ { 1 } else { 0 }
@@ -143,14 +153,18 @@ pub fn Lesson.respond(edit self, typed: Str) -> Text {
       and step == old @step
   }
 
-  // A slip is a wrong answer. So no command is one, and nor is a correct or unreadable answer.
-  claim @score.total().slips
-    == was.score.total().slips + if grading.judge returned :wrong(_) { 1 } else { 0 }
-  claim @score.total().slips == was.score.total().slips
-    or (notation.read returned _ and not gave_correct_answer(was))
+  // A slip is a wrong answer. So no command is one, and nor is an equal or unreadable answer.
+  claim @score.slips() == was.score.slips() + if grading.judge returned :wrong(_) { 1 } else { 0 }
+  claim @score.slips() == was.score.slips()
+    or (notation.read returned _ and not gave_equal_answer(was))
 
-  claim @score.total().shown == was.score.total().shown + if typed == "show" { 1 } else { 0 }
-  claim @score.total().hints == was.score.total().hints + if is_hint { 1 } else { 0 }
+  claim @score.shown() == was.score.shown() + if typed == "show" { 1 } else { 0 }
+  claim @score.hints() == was.score.hints() + if is_hint { 1 } else { 0 }
+
+  // All of that is counted under the open question's kind.
+  claim every other: Question {
+    other == was.question or @score.of(other) == was.score.of(other)
+  }
 
   // The question stays open until it's answered, shown, or for the period, put off.
   claim @is_over == (was.question == :period and (gave_correct_answer(was) or typed == "show"))
@@ -195,15 +209,12 @@ fn Lesson.mark(edit self, answer: Answer) -> Text {
 
   // A correct answer earns its mark, and never counts as a slip.
   claim if was_correct {
-    @score.total().right == old @score.total().right + 1
-      and @score.total().slips == old @score.total().slips
+    @score.right() == old @score.right() + 1 and @score.slips() == old @score.slips()
   }
 
   // Any other earns nothing, and leaves the question open.
   claim if not was_correct {
-    @score.total().right == old @score.total().right
-      and @question == old @question
-      and @step == old @step
+    @score.right() == old @score.right() and @question == old @question and @step == old @step
   }
 
   // The only answer that ends the lesson is the true period.
@@ -225,6 +236,10 @@ fn Lesson.mark(edit self, answer: Answer) -> Text {
 // States the answer to the open question, and opens the next.
 fn Lesson.move_on(edit self) -> Text {
   claim @score == old @score
+  claim @expansion == old @expansion and @is_by_hand == old @is_by_hand
+  claim @is_over == (old @is_over or old @question == :period)
+  claim @place()
+    == if old @question == :period { (old self).place() } else { (old self).next_place() }
 
   @has_had_nudge = false
   step = Step.of(@expansion, @step)

@@ -34,7 +34,16 @@ pub fn Score.of(self, question: Question) -> edit Tally {
   }
 }
 
+pub spec fn Score.right(self) -> Int { Question.all.sum(question => @of(question).right) }
+pub spec fn Score.slips(self) -> Int { Question.all.sum(question => @of(question).slips) }
+pub spec fn Score.shown(self) -> Int { Question.all.sum(question => @of(question).shown) }
+pub spec fn Score.hints(self) -> Int { Question.all.sum(question => @of(question).hints) }
+
 pub fn Score.total(self) -> Tally {
+  // The grade's first line adds up the same tallies that its second line lists.
+  claim result.right == @right() and result.slips == @slips()
+  claim result.shown == @shown() and result.hints == @hints()
+
   @flips.plus(@terms).plus(@leftovers).plus(@convergents).plus(@period)
 }
 
