@@ -23,6 +23,38 @@ pub spec fn fraction(root: Root, count: Int) -> (Int, Int) {
   (term * last.0 + earlier.0, term * last.1 + earlier.1)
 }
 
+// What the terms of steps `from` up to `count` come to, worked out from the last one back.
+pub spec fn folded(root: Root, from: Int, count: Int) -> (Int, Int) {
+  decreases count - from
+
+  if from >= count { return (1, 0) }
+  (top, bottom) = folded(root, from + 1, count)
+
+  // This is the term, plus 1 over top/bottom.
+  (true_term(root, from) * top + bottom, top)
+}
+
+// **The recurrence gives what the terms come to.**
+pub proof fn terms_come_to_fraction(root: Root, count: Int) {
+  require count >= 0
+  claim fraction(root, count) == folded(root, 0, count)
+
+  meet_in_middle(root, count, count)
+}
+
+proof fn meet_in_middle(root: Root, at: Int, count: Int) {
+  (last, earlier, rest) = (fraction(root, at), fraction(root, at - 1), folded(root, at, count))
+
+  require 0 <= at <= count
+
+  claim folded(root, 0, count).0 == last.0 * rest.0 + earlier.0 * rest.1
+  claim folded(root, 0, count).1 == last.1 * rest.0 + earlier.1 * rest.1
+
+  decreases at
+
+  if at > 0 { meet_in_middle(root, at - 1, count) }
+}
+
 pub spec fn Convergent.is_exact(self, root: Root, count: Int) -> Bool {
   (@top.value(), @bottom.value()) == fraction(root, count)
     and @top.value() * @top.value() == root.n * @bottom.value() * @bottom.value() + @gap.value()

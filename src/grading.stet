@@ -71,6 +71,20 @@ pub spec fn is_correct(answer: Surd, question: Question, expansion: Expansion, s
   }
 }
 
+// **The flip that's correct is 1 over the last leftover,** and no other number is.
+pub proof fn flip_is_reciprocal(answer: Surd, expansion: Expansion, step: Int) {
+  last = true_leftover(expansion.root, step - 1)
+  leftover = Value { whole: last.0, roots: 1, denominator: last.1 }
+
+  require step >= 1
+
+  claim is_correct(answer, :flip, expansion, step)
+    == answer.value().times(leftover, expansion.root.n).is_integer(1)
+
+  x = true_quotient(expansion.root, step)
+  surd.reciprocal_is_unique(answer.value(), expansion.root.n, x.offset, x.denominator, last.1)
+}
+
 // Whether an answer is written in the way that its question asks.
 pub spec fn is_finished(answer: Answer, question: Question) -> Bool {
   match question {
