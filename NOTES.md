@@ -4,6 +4,8 @@
 - **May a convergent's whole numbers have signs?** The tutor takes "a whole number" to be plain
   digits, so `+3` and `-9/-2` are unfinished, which costs nothing. It takes `9 ÷ 2` as one number
   over another.
+- **Is `4(4/11)` a mixed number when it's given for a convergent?** It's a product, as it is in any
+  other answer, so it's a slip and the tutor says that it read 16/11. `4 4/11` costs nothing.
 
 ## Rules that must always hold
 1. A correct answer is never marked wrong, however I write it. If the tutor can't read it, that
@@ -45,13 +47,13 @@
 - A list of over 60 terms is shown as its first 20 and its last 20.
 
 With `--by-hand`:
-- A flip is unfinished if any divisor has a root written in it, even one that works out whole, as in
-  `(r+2)/√9`. A division under a root sign, as in `√(7/9)`, is fine. A flip whose value is rational
-  isn't marked.
-- A wrong flip is a slip however it's written. The tutor names the first of these that fits its
-  value, shown here for (√19 − 2)/3, which flips to (√19 + 2)/5: the leftover itself; the wrong sign
-  in the conjugate, (√19 − 2)/5; the leftover's denominator lost from the top, (√19 + 2)/15; the
-  negative of the flip; the numerator's brackets left out, √19 + 2/5; anything else.
+- An equal flip is unfinished if any divisor has a root written in it, even one that works out
+  whole, as in `(r+2)/√9`. A division under a root sign, as in `√(7/9)`, is fine. A flip whose value
+  is rational isn't marked.
+- Any other wrong flip is a slip, however it's written. The tutor names the first of these that fits
+  its value, shown here for (√19 − 2)/3, which flips to (√19 + 2)/5: the leftover itself; the wrong
+  sign in the conjugate, (√19 − 2)/5; the leftover's denominator lost from the top, (√19 + 2)/15;
+  the negative of the flip; the numerator's brackets left out, √19 + 2/5; anything else.
 - Spaces around a convergent's numbers and enclosing round brackets make no difference. Digits with
   a space between them, as in `4 4/11`, can't be read, here as elsewhere. A convergent with a
   decimal point is never marked.

@@ -8,8 +8,9 @@ squaring the convergents and giving you a grade.
 Building needs Stet, Python 3.11 or later, and a C compiler. Keep out/roots.foreign beside the program.
 
     stet release -o out/roots
-    out/roots       # suggests numbers for practice
-    out/roots 3     # starts on √3
+    out/roots              # suggests numbers for practice
+    out/roots 3            # starts on √3
+    out/roots --by-hand 7  # leaves all the working to you
 
 Part of a lesson:
 
@@ -31,6 +32,27 @@ It says that things are too large to handle, and stops with exit code 1, at a nu
 digits, a period of over 1,000,000 terms, a convergent whose numerator has over 1,000 digits, or a
 line of over 4,000 bytes, counting its newline.
 
+### Working by hand
+With `--by-hand`, with or without a number, each step after step 0 asks for the flip, the term, the
+leftover, the convergent and the period.
+
+    Step 2. Flip (√7 - 1)/3, and clear the root from the denominator.
+    Flipped? 3/(r-1)
+    That's equal, but a root is still in a denominator. (Not counted.)
+    Flipped? 3(r+1)/6
+    Right. 3/(√7 - 1) = 3(√7 + 1)/6 = (√7 + 1)/2
+    …
+    So far √7 = [2; 1, 1, …]
+    Convergent? 5/2
+    Right. The convergent is 5/2, and 5² - 7 × 2² = -3.
+
+The flip is 1 over the last leftover, with no root in any divisor. The convergent is what the terms
+so far come to, as a whole number or one over another. Neither has to be reduced. An answer that's
+equal but unfinished, such as `2 + 1/2`, neither earns nor costs a mark. The grade gets a second
+line, to show what needs practice:
+
+    By question: flips 2 of 9, terms 3 of 3, leftovers 3 of 3, convergents 1 of 1.
+
 ## What's proved
 - **The expansion.** Each term that it expects is the true whole part, and each step's number is
   exactly 1 over the last leftover.
@@ -42,20 +64,25 @@ line of over 4,000 bytes, counting its newline.
   rational or a rational multiple of yours. Which of those operations your text calls for, and where
   its decimal point is, are only tested.
 - **The score.** Any line but a command is read, and earns a mark if and only if the value that was
-  read is the true term, leftover or period. Such an answer is never a slip, and nor is a command or
-  a line that can't be read. Any other answer is a slip, unless it's a fraction or the reciprocal
-  for a leftover, or for the period, no count at all or a root's one repeating term. Each `hint` and
-  `show` is counted once.
-- **The order.** The questions come in order from step 0, and each term and leftover is answered or
-  shown before the next. Only the true period, or `show` in its place, completes the lesson.
+  read is the true flip, term, leftover, convergent or period, and a flip or a convergent was read
+  as finished. An answer with the true value is never a slip, finished or not, and nor is a command
+  or a line that can't be read. Any other answer is a slip, unless it's rational for a flip, a
+  fraction or the reciprocal for a leftover, a decimal for a convergent, or for the period, no count
+  at all or a root's one repeating term. Each `hint` and `show` is counted once. All of those are
+  counted under the open question's kind, and the grade's totals are the sums over every kind.
+  Printing its two lines is only tested.
+- **The order.** The questions come in order from step 0, and each but the period is answered or
+  shown before the next. Only the true period, or `show` in its place, completes the lesson. Flips
+  and convergents are asked for just in a lesson by hand.
 - **Slips.** The slip that it picks is true of your answer: a term is too large or too small, a
-  leftover is what that mistake gives, or the terms do or don't repeat at your length. The square
-  that it compares with your number is right, and on the side that it finds. The two steps that
-  refute a period are ones that you've done, and they differ. Putting those facts into sentences is
-  only tested.
-- **The convergents.** Each one that it works out is what the textbook recurrence gives from the
-  true terms, and the gap between its square and your number is exact. It works out as many as are
-  asked for, and stops for their size just when the next one's numerator has over 1,000 digits.
+  flip, leftover or convergent is what that mistake gives, or the terms do or don't repeat at your
+  length. The square that it compares with your number is right, and on the side that it finds. The
+  two steps that refute a period are ones that you've done, and they differ. Putting those facts
+  into sentences is only tested.
+- **The convergents.** Each one that it works out is what the true terms come to, and in the closing
+  table the gap between its square and your number is exact. It works out as many as are asked for,
+  and stops for their size just when the next one's numerator has over 1,000 digits. It never asks
+  you for one that large.
 
 The proofs assume the claims of Stet's standard library and its big integers. They're about calls
 that return, and don't rule out a crash. `stet prove --list-claims` lists them.
@@ -71,11 +98,14 @@ that overflowed would stop the program too, and never give a wrong answer.
   refused as having two readings. Generated formulas are written in every spelling and read back,
   and each character below U+3100 is tried as an operator. Notation from other courses, such as
   `[x]` or `0.(3)`, has to be read as it's meant or else refused.
-- That the lesson is on the number that you picked, and that a line reaches it whole.
-  test/terminal.py pastes answers on each side of the limit at a real terminal.
+- **Whether an answer is finished.** The same formulas are checked for a root in a divisor, for a
+  decimal point and for being one fraction.
+- That the lesson is on the number and in the mode that you picked, and that a line reaches it
+  whole. test/terminal.py pastes answers on each side of the limit at a real terminal.
 - **All that's printed,** including the hints, the grade's percentage, and that numbers are in
   lowest terms. test/facts.py makes every slip and asks for every hint, at each step of 57 lessons,
-  and checks each sentence of the replies with arithmetic of its own.
+  with and without `--by-hand`, and checks each sentence of the replies with arithmetic of its own.
+  test/transcripts/ has whole lessons that are replayed word for word.
 - Which slip is named when several are true, how many convergents are asked for, and that each
   square is closer than the last and on the other side.
 

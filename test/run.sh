@@ -27,6 +27,11 @@ python3 -c 'print("sqrt(" + "r*" * 1995 + "r)  ")' > in
 expect_exit 0 $largest
 expect_text 'Too large. '
 
+# Such lines are marked as a flip and as a convergent too.
+python3 -c 'long = "r*" * 1998 + "r"; print("show", "show", long, "show", "show", "show", long, sep="\n")' > in
+expect_exit 0 --by-hand $largest
+expect_text 'By question: flips 0 of 2, terms 0 of 2, leftovers 0 of 2, convergents 0 of 1.'
+
 python3 -c 'print("9" * 4000)' > in
 expect_exit 1 $largest
 expect_text 'That line has over 4,000 bytes'
