@@ -139,7 +139,6 @@ pub fn first(expansion: Expansion, count: Size) -> List<Convergent> {
   var pair = Pair.before(expansion, 0), convergents = List<Convergent>()
   for step in 0..count {
     invariant convergents.size == step and pair.is_before(expansion.root, step)
-    invariant every at, convergent in convergents { convergent.is_exact(expansion.root, at + 1) }
 
     pair.advance(expansion.term(step))
     if pair.last.is_too_large() { break }

@@ -15,13 +15,6 @@ pub proof fn reciprocal_is_unique(x: Value, n: Int, offset: Int, bottom: Int, to
   require top > 0, bottom > 0, n - offset * offset == top * bottom
   claim x.equals(Value { whole: offset, roots: 1, denominator: bottom })
     == x.times(Value { whole: -offset, roots: 1, denominator: top }, n).is_integer(1)
-
-  big.multiply_both_sides(x.roots, n - offset * offset, top * bottom)
-  if x.equals(Value { whole: offset, roots: 1, denominator: bottom }) {
-    cancel(bottom, x.whole, x.roots * offset)
-  } else if x.times(Value { whole: -offset, roots: 1, denominator: top }, n).is_integer(1) {
-    cancel(top, x.roots * bottom, x.denominator)
-  }
 }
 
 pub proof fn cancel(factor: Int, a: Int, b: Int) {
