@@ -5,7 +5,7 @@ import ./wording { Step }
 
 pub fn nudge(question: Question, step: Step) -> Text {
   match question {
-    :flip => "Turn it upside down, and multiply top and bottom by the conjugate of its numerator."
+    :flip => "Turn it upside down, and multiply top and bottom by the new bottom's conjugate."
     :term if step.number == 0 => "Find the largest whole number whose square is at most {step.n}."
     :term => "Put {step.floor} in place of √{step.n}, and round the result down."
     :leftover if step.denominator == 1 => "Take the term away, and leave √{step.n} as it is."

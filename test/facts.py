@@ -106,7 +106,7 @@ SENTENCES = {
             first_slip(s) == "brackets",
         "I read @, which isn't 1 over @.": lambda s, typed, last:
             first_slip(s) == "other" and typed == s.answer and last == 1 / s.x,
-        "Turn it upside down, and multiply top and bottom by the conjugate of its numerator.":
+        "Turn it upside down, and multiply top and bottom by the new bottom's conjugate.":
             lambda s: s.answer is None,
         "@ is @/(# - #²). Tidy that up.": lambda s, x, top, n, k: x == s.x == top / (n - k * k),
     },
