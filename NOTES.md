@@ -1,11 +1,9 @@
 # Notes
 
 ## Open questions about the spec
-- **May a convergent's whole numbers have signs?** The tutor takes "a whole number" to be plain
-  digits, so `+3` and `-9/-2` are unfinished, which costs nothing. It takes `9 ÷ 2` as one number
-  over another.
-- **Is `4(4/11)` a mixed number when it's given for a convergent?** It's a product, as it is in any
-  other answer, so it's a slip and the tutor says that it read 16/11. `4 4/11` costs nothing.
+- **Is `12,352` a length or a list, when the period is 12,352?** By the ticket it's a wrong list,
+  but then a correct answer would be marked wrong, against rule 1. So the true length with commas
+  between its thousands isn't counted. Any other such number is marked as a list.
 
 ## Rules that must always hold
 1. A correct answer is never marked wrong, however I write it. If the tutor can't read it, that
@@ -22,14 +20,24 @@
 9. An equal but unfinished answer neither earns nor costs a mark.
 10. A finished flip or convergent is marked right just when it's exactly right.
 11. The grade's two lines always agree.
+12. The right list of terms earns just what the right length does.
+13. The reply to a wrong list never gives away a term that I haven't reached.
 
 ## Other rules that a user would notice
 - What's left over is the number minus its term, such as √7 − 2. Its reciprocal is neither right nor
   wrong: the tutor says what it wants and asks again.
 - A root sign covers only the next number or bracket, so `√7/9` is (√7)/9.
-- The period is given as a length. A list of terms isn't marked, and nor is the one repeating term
-  of a root such as √5. The tutor asks for the count. Terms that are run together, as in `1114`,
-  are read as a length.
+- One number at the period question is a length, even in round brackets, and so are terms that are
+  run together, as in `1114`. The one repeating term of a root such as √5 isn't marked by itself.
+  The tutor asks for the count.
+- A list's numbers are plain digits, of any size. A list with a sign, a comma at its end, two pairs
+  of round brackets, or square ones and no semicolon can't be read, and nor can a list at any other
+  question.
+- A list has to be exactly one round, from step 1. Two rounds are a slip, and so is a round that
+  starts at another step.
+- A wrong list that differs from none of her steps gets the reply that its length would as a slip,
+  if she has done that many steps. If it's longer, the reply is always the same, so it doesn't say
+  which of her guesses were good.
 - The true period is accepted at any step from step 1 on, even before it has come around.
 - Saying that the pattern hasn't come around is never a slip. If it has, the tutor gives a nudge.
 - These aren't marked either: a decimal or plain fraction for a leftover, what has two readings
@@ -56,7 +64,10 @@ With `--by-hand`:
   the negative of the flip; the numerator's brackets left out, √19 + 2/5; anything else.
 - Spaces around a convergent's numbers and enclosing round brackets make no difference. Digits with
   a space between them, as in `4 4/11`, can't be read, here as elsewhere. A convergent with a
-  decimal point is never marked.
+  decimal point is never marked. One with a sign, such as `+3` or `-9/-2`, is unfinished, and
+  `9 ÷ 2` is one fraction.
+- A convergent that's just a whole number and then a bracketed fraction, such as `4(4/11)`, isn't
+  counted, whatever its value. `(4)(4/11)` and `4(4)/11` are still products.
 - Any other wrong convergent is a slip. The tutor names the first of these that fits its value:
   upside down; the last step's convergent; from step 2 on, the last two convergents' tops and
   bottoms added, with the term left out; anything else.
