@@ -53,6 +53,7 @@ pub type Misunderstanding =
   | approximated
   | already_flipped
   | decimal
+  | mixed_number
   | not_one_fraction
   | not_a_count
   | term_for_length
@@ -89,7 +90,8 @@ pub proof fn flip_is_reciprocal(answer: Surd, expansion: Expansion, step: Int) {
 pub spec fn is_finished(answer: Answer, question: Question) -> Bool {
   match question {
     :flip => not answer.has_root_in_divisor
-    :convergent => answer.is_one_fraction and not answer.has_decimal_point
+    :convergent =>
+      answer.is_one_fraction and not answer.has_decimal_point and not answer.may_be_mixed_number
     :term | :leftover | :period => true
   }
 }
@@ -179,6 +181,7 @@ pub spec fn Misunderstanding.is_true_of(
     :already_flipped => question == :leftover
       and value.equals(Value { whole: next.offset, roots: 1, denominator: next.denominator })
     :decimal => question == :convergent and answer.has_decimal_point
+    :mixed_number => question == :convergent and answer.may_be_mixed_number
     :not_one_fraction => question == :convergent
       and not answer.is_one_fraction
       and is_correct(answer.value, question, expansion, step)
@@ -306,12 +309,16 @@ fn has_numerator(answer: Surd, offset: Int) -> Bool {
 fn judge_convergent(answer: Answer, expansion: Expansion, step: Size) -> Verdict {
   proved require step >= 1
   claim (result is :not_counted(:decimal)) == answer.has_decimal_point
+  claim (result is :not_counted(:mixed_number))
+    == (answer.may_be_mixed_number and not answer.has_decimal_point)
   claim answer.has_decimal_point
+    or answer.may_be_mixed_number
     or is_correct(answer.value, :convergent, expansion, step)
       == (result is :right | :not_counted(:not_one_fraction))
   claim result.is_true_of(answer, :convergent, expansion, step)
 
   if answer.has_decimal_point { return :not_counted(:decimal) }
+  if answer.may_be_mixed_number { return :not_counted(:mixed_number) }
   pair = Pair.before(expansion, step)
   due = pair.next(expansion.term(step))
   if answer.value.is_ratio(due.top, due.bottom) {

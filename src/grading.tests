@@ -87,6 +87,18 @@ test "a convergent is right in any terms, once it's one fraction" {
     == :not_counted(:decimal)
 }
 
+// As mixed numbers and as products, these are right and wrong, wrong and right, and both wrong.
+test "a convergent that may be a mixed number isn't counted, whatever its value" {
+  expect verdict(19, 3, :convergent, each("4(4/11)", "3 (16/11)", "1(1/2)"))
+    == :not_counted(:mixed_number)
+  expect verdict(19, 3, :convergent, "4*(4/11)") == :wrong(:wrong_convergent)
+}
+
+test "at any other question, a whole number and a bracketed fraction are a product" {
+  expect verdict(19, 3, :term, "2(3/2)") == :right
+  expect verdict(19, 3, :period, "4(3/2)") == :right
+}
+
 test "each slip in a convergent is told apart, however it's written" {
   expect verdict(19, 3, :convergent, each("11/48", "1/(48/11)")) == :wrong(:upside_down)
   expect verdict(19, 3, :convergent, each("13/3", "4 + 1/3")) == :wrong(:last_convergent)

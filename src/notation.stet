@@ -21,7 +21,8 @@ pub data Answer {
   value: Surd,
   has_root_in_divisor: Bool,
   has_decimal_point: Bool,
-  is_one_fraction: Bool,  // It's a whole number, or one over another.
+  is_one_fraction: Bool,      // It's a whole number, or one over another.
+  may_be_mixed_number: Bool,  // It's a whole number and then a bracketed fraction, as in 4(4/11).
 }
 
 const digits = ascii_set("0123456789")
@@ -50,6 +51,7 @@ pub fn read(typed: Str, n: Int) -> Answer {
     has_root_in_divisor: parser.has_root_in_divisor,
     has_decimal_point: text.contains("."),
     is_one_fraction: is_one_fraction(text),
+    may_be_mixed_number: may_be_mixed_number(text),
   }
 }
 
@@ -58,6 +60,18 @@ pub fn read(typed: Str, n: Int) -> Answer {
 fn is_one_fraction(text: Str) -> Bool {
   bare = text.replace("(", " ").replace(")", " ").replace("÷", "/")
   bare.count("/") <= 1 and bare.split('/').all(part => part.trim().bytes.all(c => c.is_digit()))
+}
+
+// This text has been parsed too, so its brackets match.
+fn may_be_mixed_number(text: Str) -> Bool {
+  plain = text.replace("[", "(").replace("]", ")").replace("÷", "/")
+  var input = scan.new(plain)
+  while input.eat_token("(") {}
+  if input.eat_word(digits).is_empty() or not input.eat_token("(") { return false }
+
+  // That bracket has to be still open at the slash, as it isn't in 4(4)/11.
+  (top, bottom) = input.rest.cut('/')
+  bottom is not none and top.count(")") <= top.count("(") and is_one_fraction(input.rest)
 }
 
 type Parser { input: scan.Scanner, n: Int, roots_read: Size = 0, has_root_in_divisor: Bool = false }

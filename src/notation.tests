@@ -85,6 +85,21 @@ test "one fraction is a whole number or one over another, with any spaces and ro
   ).is_one_fraction
 }
 
+test "only a whole number and then a bracketed fraction may be a mixed number" {
+  expect read(
+    each("4(4/11)", "3 ( 16 / 11 )", "4\u{a0}(4 ÷ 11)", "(4(4/11))", "4((4)/(11))", "2[1/1]"),
+    7,
+  ).may_be_mixed_number
+  expect not read(
+    each("4(4)", "4(4)/11", "(4(4)/11)", "(4)(4/11)", "4*(4/11)", "(4/11)", "4(r/11)", "4.0(4/11)"),
+    7,
+  ).may_be_mixed_number
+  expect not read(
+    each("-4(4/11)", "4(-4/11)", "4(4/11) + 0", "4(4/11)/2", "4(4/11)(2)", "4(2)(4/11)"),
+    7,
+  ).may_be_mixed_number
+}
+
 test "what the tutor writes, it reads back" (whole: Int, roots: Int, denominator: Int) {
   if denominator == 0 { return }
   expect read(Surd.of(whole, roots, denominator).text(12), 12).value
@@ -260,12 +275,18 @@ fn Formula.is_one_fraction(self) -> Bool {
   }
 }
 
+// Whether `beside` writes this as bare digits and then a fraction.
+fn Formula.may_be_mixed_number(self) -> Bool {
+  @bare() is :side_by_side(:whole(_), y) and y.bare().is_quotient() and y.is_one_fraction()
+}
+
 test "what's said of how a formula is written is true" (formula: Formula) {
   if formula.value() is none { return }
   answer = read(formula.text(:anywhere), 7)
   expect answer.has_root_in_divisor == formula.has(x => x is :quotient(_, _, y) and y.has_root())
   expect answer.has_decimal_point == formula.has(x => x is :hundredths(_))
   expect answer.is_one_fraction == formula.is_one_fraction()
+  expect answer.may_be_mixed_number == formula.may_be_mixed_number()
 }
 
 // Notation that a student may bring from her course, whether or not the tutor knows it.

@@ -226,6 +226,7 @@ pub fn Step.clarify(self, misunderstanding: Misunderstanding) -> Text {
     :approximated => "No decimal or plain fraction is exact here. Keep √{@n} in your answer."
     :already_flipped => "That's the leftover flipped. First give me {@quotient()} - {@term} itself."
     :decimal => "Decimals aren't marked here. Write one fraction."
+    :mixed_number => "That could be a product or a mixed number. Write one fraction."
     :not_one_fraction => "That's equal. Now write it as one fraction."
     :not_a_count => ask_for_count
     :term_for_length => "If you mean that the term {@term} repeats, tell me how many terms that is."

@@ -117,6 +117,8 @@ SENTENCES = {
         "That's equal. Now write it as one fraction. (Not counted.)": lambda s:
             s.answer == convergent(s) and s.is_unfinished and "." not in s.line,
         "Decimals aren't marked here. Write one fraction. (Not counted.)": lambda s: "." in s.line,
+        "That could be a product or a mixed number. Write one fraction. (Not counted.)": lambda s:
+            re.fullmatch(r"\d+\(\d+/\d+\)", s.line),
         "That's upside down.": lambda s: first_slip(s) == "upside down",
         "That's the last step's convergent. Use the term # too.": lambda s, term:
             first_slip(s) == "last" and term == s.term,
@@ -272,7 +274,11 @@ def unfinished_forms(question, answer):
     if question == "flip":
         return [f"({answer})/√1", f"7({answer})r ÷ (7r)"]
     if question == "convergent":
-        return [f"{answer - 1} + 1", f"1.0*({answer})"]
+        forms = [f"{answer - 1} + 1", f"1.0*({answer})"]
+        if answer.b == 0 and answer.a >= 0:
+            top, bottom = answer.a.as_integer_ratio()
+            forms += [f"{top // bottom}({top % bottom}/{bottom})", f"1({top}/{bottom})"]
+        return forms
     return []
 
 
