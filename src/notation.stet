@@ -25,6 +25,12 @@ pub data Answer {
   may_be_mixed_number: Bool,  // It's a whole number and then a bracketed fraction, as in 4(4/11).
 }
 
+// The period, given as its terms.
+pub data TermList {
+  first: Integer?,  // This is step 0's term, if she wrote it before a semicolon.
+  repeating: List<Integer>,
+}
+
 const digits = ascii_set("0123456789")
 const letters = ascii_set_where(c => c is 'a'..='z')
 
@@ -38,11 +44,40 @@ const spellings: List<(Text, Text)> = [
   ("\u{a0}", " "),
 ]
 
-// Reads an expression, in a lesson about √n.
-pub fn read(typed: Str, n: Int) -> Answer {
+fn respelled(typed: Str) -> Text {
   var text = typed.lower_ascii()
   for (from, to) in spellings { text = text.replace(from, to) }
+  text
+}
 
+// Reads 1, 1, 1, 4 or the tutor's own [2; (1, 1, 1, 4)], with or without round brackets. Returns
+// none for anything else, including one number by itself, which is a length.
+pub fn read_list(typed: Str) -> TermList? {
+  text = respelled(typed)
+  if inside(text, "[", "]") is some(form) {
+    (first, rest) = form.cut(';')
+    return TermList { first: try read_term(first), repeating: try read_terms(try rest) }
+  }
+
+  repeating = try read_terms(text)
+  if repeating.size < 2 { none } else { TermList { first: none, repeating } }
+}
+
+fn read_terms(text: Str) -> List<Integer>? {
+  var terms = List<Integer>()
+  for part in (inside(text, "(", ")") else text).split(',') { terms.push(try read_term(part)) }
+  terms
+}
+
+fn read_term(text: Str) -> Integer? { Nat.parse_decimal(text.trim(), text.size)?.to_integer() }
+
+fn inside(text: Str, open: Str, close: Str) -> Str? {
+  (try text.trim().strip_prefix(open)).strip_suffix(close)
+}
+
+// Reads an expression, in a lesson about √n.
+pub fn read(typed: Str, n: Int) -> Answer {
+  text = respelled(typed)
   var parser = Parser { input: scan.new(text), n }
   value = parser.sum() catch TooDeep(_) { fail Unreadable.too_deep }
   if parser.input.skip_to_token() is not none { fail Unreadable.syntax }
