@@ -1,9 +1,9 @@
 // A lesson on one number: which question is open, and the score so far.
 import ./convergents
 import ./expansion { Expansion }
-import ./grading { Question, earns_mark, is_correct }
+import ./grading { Question, earns_mark, gives_period, is_correct }
 import ./hints
-import ./notation { Answer, Unreadable }
+import ./notation { Answer, TermList, Unreadable }
 import ./score { Score }
 import ./wording { Step }
 
@@ -116,9 +116,15 @@ pub fn Lesson.prompt(self) -> Text {
 
 // Whether a line was read, and is a finished, correct answer to this lesson's open question.
 spec fn gave_correct_answer(lesson: Lesson) -> Bool {
-  any notation.read(_, _) returned answer {
+  gave_correct_list(lesson) or any notation.read(_, _) returned answer {
     earns_mark(answer, lesson.question, lesson.expansion, lesson.step)
   }
+}
+
+spec fn gave_list() -> Bool { notation.read_list returned some(_) }
+
+spec fn gave_correct_list(lesson: Lesson) -> Bool {
+  any notation.read_list(_) returned some(list) { gives_period(list, lesson.expansion) }
 }
 
 // Whether a line was read that has the right value, finished or not.
@@ -126,6 +132,10 @@ spec fn gave_equal_answer(lesson: Lesson) -> Bool {
   any notation.read(_, _) returned answer {
     is_correct(answer.value, lesson.question, lesson.expansion, lesson.step)
   }
+}
+
+spec fn was_judged_wrong() -> Bool {
+  grading.judge returned :wrong(_) or grading.judge_list returned :wrong(_)
 }
 
 // Takes a line that the student typed, and returns what the tutor says to it.
@@ -137,9 +147,13 @@ pub fn Lesson.respond(edit self, typed: Str) -> Text {
   spec is_yes = was.question == :period and typed is "y" | "yes"
   spec is_command = typed is "help" | "show" or is_hint or is_no or is_yes
 
-  // Any line but a command is read, once, just as it was typed.
+  // Any line but a command is read just as it was typed: for the period as a list, and if it isn't
+  // one, as a number.
+  claim before notation.read_list(text) { text == typed }
+  claim notation.read_list.calls.size
+    == if was.question == :period and not is_command { 1 } else { 0 }
   claim before notation.read(text, n) { text == typed and n == old @expansion.root.n }
-  claim notation.read.calls.size == if is_command { 0 } else { 1 }
+  claim notation.read.calls.size == if is_command or gave_list() { 0 } else { 1 }
 
   // A correct answer earns its mark, and nothing else does.
   claim @score.right() == was.score.right() + if gave_correct_answer(was) { 1 } else { 0 }
@@ -153,10 +167,18 @@ pub fn Lesson.respond(edit self, typed: Str) -> Text {
       and step == old @step
   }
 
+  claim grading.judge_list.calls.size == if gave_list() { 1 } else { 0 }
+  claim before grading.judge_list(list, expansion, done) {
+    (last notation.read_list returned some(value) and value == list)
+      and expansion == old @expansion
+      and done == old @step
+  }
+
   // A slip is a wrong answer. So no command is one, and nor is an equal or unreadable answer.
-  claim @score.slips() == was.score.slips() + if grading.judge returned :wrong(_) { 1 } else { 0 }
+  claim @score.slips() == was.score.slips() + if was_judged_wrong() { 1 } else { 0 }
   claim @score.slips() == was.score.slips()
     or (notation.read returned _ and not gave_equal_answer(was))
+    or (gave_list() and not gave_correct_list(was))
 
   claim @score.shown() == was.score.shown() + if typed == "show" { 1 } else { 0 }
   claim @score.hints() == was.score.hints() + if is_hint { 1 } else { 0 }
@@ -193,6 +215,8 @@ fn Lesson.show(edit self) -> Text {
 }
 
 fn Lesson.read_and_mark(edit self, typed: Str) -> Text {
+  if @question == :period and notation.read_list(typed) is some(list) { return @mark_list(list) }
+
   n = @expansion.root.n
   answer = notation.read(typed, n) catch Unreadable(reason) {
     if @question == :period { return not_counted(wording.ask_for_count) }
@@ -221,16 +245,28 @@ fn Lesson.mark(edit self, answer: Answer) -> Text {
   claim @is_over == (old @is_over or (was_correct and old @question == :period))
 
   match grading.judge(answer, @question, @expansion, @step) {
-    :right => {
-      @score.of(@question).right += 1
-      "Right. {@move_on()}"
-    }
+    :right => @accept()
     :wrong(slip) => {
       @score.of(@question).slips += 1
       @current().explain(slip, answer.value)
     }
     :not_counted(misunderstanding) => not_counted(@current().clarify(misunderstanding))
   }
+}
+
+fn Lesson.mark_list(edit self, list: TermList) -> Text {
+  match grading.judge_list(list, @expansion, @step) {
+    :right => @accept()
+    :wrong(slip) => {
+      @score.of(@question).slips += 1
+      @current().explain_list(slip, list)
+    }
+  }
+}
+
+fn Lesson.accept(edit self) -> Text {
+  @score.of(@question).right += 1
+  "Right. {@move_on()}"
 }
 
 // States the answer to the open question, and opens the next.

@@ -59,7 +59,7 @@ const two_steps_of_41: List<Str> = ["6", "r-6", "2", "(r-4)/5", "", "2", "(r-6)/
 test "terms that happen to repeat don't end the lesson, and the true period does" {
   var lesson = lesson_after(41, two_steps_of_41)
   expect lesson.respond(each("1", "2")).starts_with("No. Terms can mislead")
-  for line in ["no", "12", "r-6", "yes", "2, 2, 12"] { _ = lesson.respond(line) }
+  for line in ["no", "12", "r-6", "yes", "2, 2, 12, …"] { _ = lesson.respond(line) }
   expect lesson.respond("6").contains("sooner")
   expect not lesson.is_over
 
@@ -72,6 +72,43 @@ test "terms that happen to repeat don't end the lesson, and the true period does
 
 test "the true period is right even before it has come around" {
   expect lesson_after(41, two_steps_of_41 + ["3"]).is_over
+}
+
+test "the right list earns just what the right length does, at any step and in either mode" (
+  n: u8,
+  later_steps: u8,
+  is_by_hand: Bool,
+) {
+  if n.isqrt() * n.isqrt() == n { return }
+  var by_length = lesson_after(n, [], is_by_hand)
+  while by_length.question != :period or by_length.step <= later_steps % 20 {
+    _ = by_length.respond(if by_length.question == :period { "" } else { "show" })
+  }
+
+  var by_list = copy by_length
+  period = by_length.expansion.period()
+  terms = List.filled_by(period, at => "{by_length.expansion.term(at + 1)}").join(",")
+  typed = if period > 1 and each(true, false) { terms } else { "[{n.isqrt()}; ({terms})]" }
+  expect by_list.respond(typed) == by_length.respond("{period}")
+  expect by_list == by_length and by_list.is_over
+}
+
+test "a wrong list is a slip, and the question stays open" {
+  var lesson = lesson_after(41, two_steps_of_41)
+  expect lesson.respond("2, 3, 12") == "No. Step 2 gave the term 2, but you wrote 3."
+  expect lesson.respond("2, 2")
+    == "No. Terms can mislead, so compare leftovers: step 0 left √41 - 6, but step 2 left (√41 - 6)/5."
+  expect lesson.respond(each("2, 2, 11", "2, 2, 12, 2", "2, 2, 12, 2, 2, 12"))
+    == "No. That fits the steps you've done, but it isn't exactly one round of the part that repeats."
+  expect lesson.score.period == Tally { slips: 3 }
+  expect lesson.step == 2 and lesson.question == :period and not lesson.is_over
+}
+
+test "a list can't be read at any other question" {
+  var lesson = lesson_after(41, two_steps_of_41[..each(0, 1, 2, 6)])
+  before = copy lesson
+  expect lesson.respond(each("2, 2, 12", "[6; 2, 2, 12]")).starts_with("I can't read that.")
+  expect lesson == before
 }
 
 test "going on past the period earns a nudge, and no slip" {

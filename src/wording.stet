@@ -5,9 +5,9 @@ import ./expansion {
   Expansion, first_leftover_returns, multiples_repeat, repeats_every, true_leftover, true_quotient,
   true_term,
 }
-import ./grading { Misunderstanding, Slip, is_correct }
+import ./grading { ListSlip, Misunderstanding, Slip, is_correct }
 import ./isqrt
-import ./notation { Unreadable }
+import ./notation { TermList, Unreadable }
 import ./recurrence { Quotient, is_below_root }
 import ./surd { Surd }
 
@@ -117,6 +117,18 @@ pub fn Step.explain(self, slip: Slip, answer: Surd) -> Text {
     :period_not_shortest =>
       "The terms do repeat every {typed}, but they repeat sooner than that too."
     :period_false => @refutation_text(@refute_period(whole_number(answer)))
+  }
+}
+
+// Says where a list of terms went wrong.
+pub fn Step.explain_list(self, slip: ListSlip, list: TermList) -> Text {
+  proved require slip.is_true_of(list, @expansion, @number)
+
+  match slip {
+    :term_differs(step, written) =>
+      "No. Step {step} gave the term {@expansion.term(step)}, but you wrote {written}."
+    :wrong_length(length_slip) => @explain(length_slip, Surd.of(list.repeating.size, 0, 1))
+    :past_her_steps => "No. That fits the steps you've done, but it isn't exactly one round of the part that repeats."
   }
 }
 
@@ -233,7 +245,7 @@ pub fn Step.clarify(self, misunderstanding: Misunderstanding) -> Text {
   }
 }
 
-pub const ask_for_count = "Type how many terms are in the part that repeats, or Enter to go on."
+pub const ask_for_count = "Type how many terms repeat, or list them with commas, or Enter to go on."
 
 pub fn Step.terms_so_far(self) -> Text {
   "So far √{@n} = [{@floor}; {list_terms(@expansion, @number)}, …]"

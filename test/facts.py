@@ -214,7 +214,7 @@ SENTENCES = {
             and s.leftovers[0] == first != later == s.leftovers[k],
         "No, that isn't the period. It's also more steps than you've done since step 0.": lambda s:
             s.answer > s.step and not is_period(s, int(s.answer.a)),
-        "Type how many terms are in the part that repeats, or Enter to go on. (Not counted.)":
+        "Type how many terms repeat, or list them with commas, or Enter to go on. (Not counted.)":
             lambda s: not (s.answer.is_whole() and s.answer > 0),
         "If you mean that the term # repeats, tell me how many terms that is. (Not counted.)":
             lambda s, term: term == s.answer and set(s.terms[1:]) == {term},
