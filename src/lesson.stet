@@ -261,6 +261,7 @@ fn Lesson.mark_list(edit self, list: TermList) -> Text {
       @score.of(@question).slips += 1
       @current().explain_list(slip, list)
     }
+    :may_be_length => not_counted(wording.ask_for_count)
   }
 }
 

@@ -104,6 +104,16 @@ test "a wrong list is a slip, and the question stays open" {
   expect lesson.step == 2 and lesson.question == :period and not lesson.is_over
 }
 
+// This root's period has 12,352 terms.
+test "the true length with a comma after its thousands isn't a slip, though it reads as a list" {
+  var lesson = lesson_after(1_000_000_007, ["show", "show", "show", "show"])
+  expect lesson.respond(each("12,352", "(12,352)")) == "{wording.ask_for_count} (Not counted.)"
+  expect lesson.score.period == Tally {}
+  expect lesson.respond(each("12,353", "12, 352"))
+    == "No. Step 1 gave the term 1, but you wrote 12."
+  expect lesson.respond("12352").starts_with("Right.")
+}
+
 test "a list can't be read at any other question" {
   var lesson = lesson_after(41, two_steps_of_41[..each(0, 1, 2, 6)])
   before = copy lesson

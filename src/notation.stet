@@ -29,6 +29,7 @@ pub data Answer {
 pub data TermList {
   first: Integer?,  // This is step 0's term, if she wrote it before a semicolon.
   repeating: List<Integer>,
+  as_one_number: Int? = none,  // 12,352 may also be one number, with a comma after its thousands.
 }
 
 const digits = ascii_set("0123456789")
@@ -60,7 +61,17 @@ pub fn read_list(typed: Str) -> TermList? {
   }
 
   repeating = try read_terms(text)
-  if repeating.size < 2 { none } else { TermList { first: none, repeating } }
+  if repeating.size < 2 {
+    none
+  } else {
+    TermList { first: none, repeating, as_one_number: read_thousands(text) }
+  }
+}
+
+fn read_thousands(text: Str) -> Int? {
+  bare = (inside(text, "(", ")") else text).trim()
+  number = try bare.replace(",", "").to_int()
+  if number.with_commas() == bare { number } else { none }
 }
 
 fn read_terms(text: Str) -> List<Integer>? {

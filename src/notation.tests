@@ -391,6 +391,13 @@ test "what's nearly a list isn't read as one" {
   expect read_list(each("[1;]", "[1; ()]", "[; 1,2]", "[1,1; 2]", "[1; 1; 2]")) is none
 }
 
+test "a list may be one number only if its commas mark the thousands" {
+  expect read_list(each("12,352", " ( 12,352 ) "))?.as_one_number == 12_352
+  expect read_list("1,000,000")?.as_one_number == 1_000_000
+  expect read_list(each("1,2", "12, 352", "1235,2", "0,012", "[1; 12,352]")) is some(list)
+    and list.as_one_number is none
+}
+
 test "a list's terms may be of any size" {
   huge = "9".repeat(3000)
   expect read_list("1, {huge}")?.repeating.map(term => "{term}") == ["1", huge]
@@ -411,8 +418,7 @@ test "any list is read back, and is never an expression" (
   }
 
   expect read(typed, 7) fails :syntax
-  expect read_list(typed) == TermList {
-    first: first.map(term => Integer.from_int(term)),
-    repeating: terms.map(term => Integer.from_int(term)),
-  }
+  found = read_list(typed) else panic("this is a list")
+  expect found.first == first.map(term => Integer.from_int(term))
+  expect found.repeating == terms.map(term => Integer.from_int(term))
 }
