@@ -84,6 +84,22 @@ def lists(s, terms, last):
     return terms == ", ".join(map(str, s.terms[1 : last + 1]))
 
 
+def first_difference(s):
+    """Returns the first of her steps that her list gets wrong, with its term and what she wrote."""
+    pairs = enumerate(zip(s.terms[: s.step + 1], s.written))
+    return next(((step, term, k) for step, (term, k) in pairs if k not in [term, None]), None)
+
+
+def check_wrong_list(s, reply):
+    """Only her own steps may decide which reply a wrong list gets."""
+    if first_difference(s):
+        assert "but you wrote" in reply, (s.n, s.line)
+    else:
+        assert ("That fits the steps" in reply) == (s.answer > s.step), (s.n, s.line)
+    assert not re.match(r"Right\.|.*\(Not counted\.\)", reply), (s.n, s.line)
+    assert all(int(step) <= s.step for step in re.findall(r"[Ss]tep (\d+)", reply)), (s.n, s.line)
+
+
 # In a sentence, # is an integer, @ is a number that may have a root in it, and * is any text. Its
 # test is given the situation s, and then each of those.
 SENTENCES = {
@@ -214,6 +230,9 @@ SENTENCES = {
             and s.leftovers[0] == first != later == s.leftovers[k],
         "No, that isn't the period. It's also more steps than you've done since step 0.": lambda s:
             s.answer > s.step and not is_period(s, int(s.answer.a)),
+        "No. Step # gave the term #, but you wrote #.": lambda s, *said: said == first_difference(s),
+        "No. That fits the steps you've done, but it isn't exactly one round of the part that repeats.":
+            lambda s: not first_difference(s) and s.written[1:] != s.terms[1 : s.period + 1],
         "Type how many terms repeat, or list them with commas, or Enter to go on. (Not counted.)":
             lambda s: not (s.answer.is_whole() and s.answer > 0),
         "If you mean that the term # repeats, tell me how many terms that is. (Not counted.)":
@@ -269,6 +288,26 @@ def wrong_answers(s):
     ]
 
 
+def wrong_lists(s):
+    """Returns lists that begin with step 0's term, or with None if she leaves that out."""
+    first, *cycle = s.terms[: s.period + 1]
+    runs = [(cycle * 4)[:length] for length in range(1, 2 * s.period + 3)]
+    runs += [[*cycle[:at], cycle[at] + 1, *cycle[at + 1 :]] for at in range(s.period)]
+    runs += [cycle[::-1], cycle[1:] + cycle[:1], [first, *cycle], [*cycle, 0], [10**30, *cycle]]
+    wrong = [run for run in runs if run != cycle]
+    return [
+        *([first, *run] for run in wrong),
+        *([None, *run] for run in wrong if len(run) > 1),
+        [first + 1, *cycle],
+        [0, 0],
+    ]
+
+
+def list_text(first, *run):
+    terms = ", ".join(map(str, run))
+    return terms if first is None else f"[{first}; ({terms})]"
+
+
 def unfinished_forms(question, answer):
     """Returns ways to write this value that can't earn a mark."""
     if question == "flip":
@@ -309,6 +348,9 @@ def plan(n, by_hand):
             s = SimpleNamespace(**here, answer=None)
             yield from [("hint", s), ("hint", s)]
             moves_on = question == "period" and step < last
+            for written in wrong_lists(s) if question == "period" else []:
+                line, length = list_text(*written), Number(len(written) - 1, 0, n)
+                yield line, SimpleNamespace(**here, answer=length, line=line, written=written)
             answers = [each for each in wrong_answers(s) if each != right]
             for each in answers + [right]:
                 answer = Number(0, 0, n) + each
@@ -337,6 +379,8 @@ def work(n, by_hand):
         assert echo == line and any(reply), n
         for sentence in filter(None, reply):
             check(s, sentence)
+        if hasattr(s, "written"):
+            check_wrong_list(s, reply[0])
         if line == "":
             assert ("look back" in part) == has_come_around(s), n
         marks[s.question] += reply[0].startswith("Right.")

@@ -32,6 +32,12 @@ python3 -c 'long = "r*" * 1998 + "r"; print("show", "show", long, "show", "show"
 expect_exit 0 --by-hand $largest
 expect_text 'By question: flips 0 of 2, terms 0 of 2, leftovers 0 of 2, convergents 0 of 1.'
 
+# So are the list with the most terms, and the one with the largest term.
+python3 -c 'print("show\n" * 4 + "1," * 1999 + "1", "9" * 3997 + ",1", sep="\n")' > in
+expect_exit 0 $largest
+expect_text "No. That fits the steps you've done"
+expect_text 'No. Step 1 gave the term 1, but you wrote 99999'
+
 python3 -c 'print("9" * 4000)' > in
 expect_exit 1 $largest
 expect_text 'That line has over 4,000 bytes'

@@ -62,6 +62,21 @@ def work(n, wrong_lengths):
     return done, len(rows), period
 
 
+def list_early(n):
+    """Lists the terms at step 1, and has to hear just what she would for their length."""
+    first, *cycle = [term for term, _, _ in expand(n)]
+    terms = ",".join(map(str, cycle))
+    outputs = set()
+    for answer in [len(cycle), f"[{first}; {terms}]", *[terms] * (len(cycle) > 1)]:
+        done = subprocess.run(
+            [os.environ["PROGRAM"], str(n)],
+            input="show\n" * 4 + f"{answer}\n", capture_output=True, encoding="utf-8", timeout=60,
+        )
+        assert done.returncode == 0 and "Grade: 1 right out of 5 " in done.stdout, n
+        outputs.add(done.stdout.replace(f"if not: {answer}\n", ""))
+    assert len(outputs) == 1, n
+
+
 def work_to_the_limit(n):
     """Works by hand, with no slips and no period, until a convergent has over 1,000 digits."""
     first, *cycle = expand(n)
@@ -100,3 +115,7 @@ assert done.returncode == 1 and "too large to handle" in done.stderr and 1000 < 
 
 for n in [2, 1_000_000_007, 999_999_999_999_999_999]:
     work_to_the_limit(n)
+
+# The last of these has a list that nearly fills a line.
+for n in [2, 7, 991, 999_999_999_999_999_999, 1_004_494]:
+    list_early(n)
