@@ -353,6 +353,8 @@ fn judge_period(answer: Answer, expansion: Expansion) -> Verdict {
 
 // Finds the slip in a length that isn't the period.
 fn length_slip(length: big.Integer, expansion: Expansion) -> Slip {
+  proved require length.value() >= 1
+
   period = big.Integer.from_int(expansion.period())
   rounds = length.div_rem_floor(period) else panic("a period has at least one term")
   proof multiples_repeat(expansion, length.value())
@@ -379,6 +381,17 @@ pub spec fn gives_period(list: TermList, expansion: Expansion) -> Bool {
     and (list.first is none
       or (list.first is some(first) and first.value() == expansion.root.floor))
     and every at, term in list.repeating { term.value() == true_term(expansion.root, at + 1) }
+}
+
+// **A list that's right gives every term,** if it's repeated forever.
+pub proof fn list_gives_every_term(list: TermList, expansion: Expansion, step: Int) {
+  size = list.repeating.size
+
+  require gives_period(list, expansion), step >= 1
+
+  claim list.repeating[(step - 1) % size].value() == true_term(expansion.root, step)
+
+  multiples_repeat(expansion, max((step - 1) / size * size, 1))
 }
 
 // Whether what the tutor says of this slip is a fact, about the steps that she has done.
@@ -418,6 +431,18 @@ pub fn judge_list(list: TermList, expansion: Expansion, done: Size) -> ListVerdi
   // To say any more would tell her something about the terms that she hasn't reached.
   if length > done { return :wrong(:past_her_steps) }
   :wrong(:wrong_length(length_slip(big.Integer.from_int(length), expansion)))
+}
+
+// **A slip gives away no term that she hasn't reached.** Two wrong lists that agree as far as she
+// has got have the same slip, whatever they guess after that and however long they go on.
+pub proof fn guesses_are_not_revealed(a: TermList, b: TermList, expansion: Expansion, done: Size) {
+  require a.repeating.size > done, b.repeating.size > done, a.first == b.first
+  require every at in 0..done { a.repeating[at] == b.repeating[at] }
+
+  claim if judge_list(a, expansion, done) is :wrong(x)
+      and judge_list(b, expansion, done) is :wrong(y) {
+    x == y
+  }
 }
 
 // Returns the first step whose term the list gets wrong, and what it has there.

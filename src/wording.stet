@@ -124,6 +124,10 @@ pub fn Step.explain(self, slip: Slip, answer: Surd) -> Text {
 pub fn Step.explain_list(self, slip: ListSlip, list: TermList) -> Text {
   proved require slip.is_true_of(list, @expansion, @number)
 
+  // The reply is put together without looking at any step that she hasn't reached.
+  claim before Expansion.term(_, step) { step <= @number }
+  claim before Expansion.quotient(_, step) { step <= @number }
+
   match slip {
     :term_differs(step, written) =>
       "No. Step {step} gave the term {@expansion.term(step)}, but you wrote {written}."
