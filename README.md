@@ -28,6 +28,12 @@ Write an answer in any equal form, with `+ - * /`, round brackets, and `sqrt(3)`
 for your root. So `(r - 1)/2`, `(√12 - 2)/4` and `1/(sqrt(3) + 1)` are all right above. You can
 also type `hint` (twice for more), `show`, `help` or `quit`.
 
+Give the period as its length, or as the terms that repeat, in order from step 1. For √7, `4`,
+`1,1,1,4`, `(1, 1, 1, 4)`, `[2; 1, 1, 1, 4]` and `[2; (1, 1, 1, 4)]` all earn the same mark, at any
+step from step 1 on. If just one term repeats, use the last two forms, as in `[2; 4]` for √5. A wrong
+list is a slip, and the tutor names the first step that you've done where it differs. A list that
+trails off in dots isn't counted. If the terms won't fit on a line, give their length.
+
 It says that things are too large to handle, and stops with exit code 1, at a number of over 18
 digits, a period of over 1,000,000 terms, a convergent whose numerator has over 1,000 digits, or a
 line of over 4,000 bytes, counting its newline.
@@ -48,8 +54,9 @@ leftover, the convergent and the period.
 
 The flip is 1 over the last leftover, with no root in any divisor. The convergent is what the terms
 so far come to, as a whole number or one over another. Neither has to be reduced. An answer that's
-equal but unfinished, such as `2 + 1/2`, neither earns nor costs a mark. The grade gets a second
-line, to show what needs practice:
+equal but unfinished, such as `2 + 1/2`, neither earns nor costs a mark. Nor does a convergent such
+as `4(4/11)`, which could be a product or a mixed number. The grade gets a second line, to show what
+needs practice:
 
     By question: flips 2 of 9, terms 3 of 3, leftovers 3 of 3, convergents 1 of 1.
 
@@ -59,18 +66,25 @@ line, to show what needs practice:
 - **The period.** The terms repeat forever with the period that it accepts, and with its multiples.
   No other length works, even from a later start. The period is also where a leftover first comes
   back.
+- **A list of terms.** As it was read, it's right just when it's one round of the true terms from
+  step 1, with the true term before any semicolon. Repeated forever, it then gives every term. Any
+  other list is a slip, unless it was also read as the true length, as `12,352` may be. If it
+  differs from a step that you've done, the slip is the first such step. The reply is put together
+  without looking up any later step, and wrong lists that differ only in what they guess beyond your
+  steps have the same slip.
 - **Arithmetic on your answer.** Each sum, product, negation, reciprocal and square root is exact,
   and so is the value of a number's digits. Only 0 has no reciprocal, and no root is refused if it's
   rational or a rational multiple of yours. Which of those operations your text calls for, and where
   its decimal point is, are only tested.
 - **The score.** Any line but a command is read, and earns a mark if and only if the value that was
-  read is the true flip, term, leftover, convergent or period, and a flip or a convergent was read
-  as finished. An answer with the true value is never a slip, finished or not, and nor is a command
-  or a line that can't be read. Any other answer is a slip, unless it's rational for a flip, a
-  fraction or the reciprocal for a leftover, a decimal for a convergent, or for the period, no count
-  at all or a root's one repeating term. Each `hint` and `show` is counted once. All of those are
-  counted under the open question's kind, and the grade's totals are the sums over every kind.
-  Printing its two lines is only tested.
+  read is the true flip, term, leftover, convergent or period (as its length or its terms), and a
+  flip or a convergent was read as finished. An answer with the true value is never a slip, finished
+  or not, and nor is a command or a line that can't be read. Any other answer is a slip, unless it's
+  rational for a flip, a fraction or the reciprocal for a leftover, a decimal or what may be a mixed
+  number for a convergent, or for the period, no count at all, a root's one repeating term or a list
+  that may be the true length. Each `hint` and `show` is counted once. All of those are counted
+  under the open question's kind, and the grade's totals are the sums over every kind. Printing its
+  two lines is only tested.
 - **The order.** The questions come in order from step 0, and each but the period is answered or
   shown before the next. Only the true period, or `show` in its place, completes the lesson. Flips
   and convergents are asked for just in a lesson by hand.
@@ -97,15 +111,17 @@ that overflowed would stop the program too, and never give a wrong answer.
 - **Reading what you type:** your number, the symbols, brackets, the order of operations and what's
   refused as having two readings. Generated formulas are written in every spelling and read back,
   and each character below U+3100 is tried as an operator. Notation from other courses, such as
-  `[x]` or `0.(3)`, has to be read as it's meant or else refused.
+  `[x]` or `0.(3)`, has to be read as it's meant or else refused. Generated lists of terms are
+  read back too.
 - **Whether an answer is finished.** The same formulas are checked for a root in a divisor, for a
-  decimal point and for being one fraction.
+  decimal point, for being one fraction and for looking like a mixed number.
 - That the lesson is on the number and in the mode that you picked, and that a line reaches it
   whole. test/terminal.py pastes answers on each side of the limit at a real terminal.
 - **All that's printed,** including the hints, the grade's percentage, and that numbers are in
   lowest terms. test/facts.py makes every slip and asks for every hint, at each step of 57 lessons,
   with and without `--by-hand`, and checks each sentence of the replies with arithmetic of its own.
-  test/transcripts/ has whole lessons that are replayed word for word.
+  test/transcripts/ has whole lessons that are replayed word for word. That the right list gets the
+  same reply as the right length is tested too.
 - Which slip is named when several are true, how many convergents are asked for, and that each
   square is closer than the last and on the other side.
 
