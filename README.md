@@ -30,9 +30,9 @@ also type `hint` (twice for more), `show`, `help` or `quit`.
 
 Give the period as its length, or as the terms that repeat, in order from step 1. For √7, `4`,
 `1,1,1,4`, `(1, 1, 1, 4)`, `[2; 1, 1, 1, 4]` and `[2; (1, 1, 1, 4)]` all earn the same mark, at any
-step from step 1 on. If just one term repeats, use the last two forms, as in `[2; 4]` for √5. A wrong
-list is a slip, and the tutor names the first step that you've done where it differs. A list that
-trails off in dots isn't counted. If the terms won't fit on a line, give their length.
+step from step 1 on. If just one term repeats, use the last two forms, as in `[2; 4]` for √5. A
+wrong list is a slip, and if it differs from a step that you've done, the tutor names the first. A
+list that trails off in dots isn't counted. If the terms won't fit on a line, give their length.
 
 It says that things are too large to handle, and stops with exit code 1, at a number of over 18
 digits, a period of over 1,000,000 terms, a convergent whose numerator has over 1,000 digits, or a
