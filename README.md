@@ -61,42 +61,46 @@ needs practice:
     By question: flips 2 of 9, terms 3 of 3, leftovers 3 of 3, convergents 1 of 1.
 
 ## What's proved
+These rules start from your answer as the tutor read it, and end at what it decides. Reading what
+you type, and putting each decision into words, are only tested.
+
 - **The expansion.** Each term that it expects is the true whole part, and each step's number is
   exactly 1 over the last leftover.
 - **The period.** The terms repeat forever with the period that it accepts, and with its multiples.
   No other length works, even from a later start. The period is also where a leftover first comes
   back.
-- **A list of terms.** As it was read, it's right just when it's one round of the true terms from
-  step 1, with the true term before any semicolon. Repeated forever, it then gives every term. Any
-  other list is a slip, unless it was also read as the true length, as `12,352` may be. If it
-  differs from a step that you've done, the slip is the first such step. The reply is put together
-  without looking up any later step, and wrong lists that differ only in what they guess beyond your
-  steps have the same slip.
+- **A list of terms** is right just when it's one round of the true terms from step 1, with the true
+  term before any semicolon. Any other list is a slip, unless it could be the true length with
+  thousands commas, such as `12,352`. If a wrong list differs from steps that you've done, the tutor
+  picks the first of them.
+- **A wrong list gives away no term that you haven't reached.** Part of this is proved: if a wrong
+  list runs past your steps, what it guesses there doesn't change which slip the tutor picks, and
+  the reply looks up no later step. That its words give nothing else away is only tested.
 - **Arithmetic on your answer.** Each sum, product, negation, reciprocal and square root is exact,
   and so is the value of a number's digits. Only 0 has no reciprocal, and no root is refused if it's
-  rational or a rational multiple of yours. Which of those operations your text calls for, and where
-  its decimal point is, are only tested.
-- **The score.** Any line but a command is read, and earns a mark if and only if the value that was
-  read is the true flip, term, leftover, convergent or period (as its length or its terms), and a
-  flip or a convergent was read as finished. An answer with the true value is never a slip, finished
-  or not, and nor is a command or a line that can't be read. Any other answer is a slip, unless it's
-  rational for a flip, a fraction or the reciprocal for a leftover, a decimal or what may be a mixed
-  number for a convergent, or for the period, no count at all, a root's one repeating term or a list
-  that may be the true length. Each `hint` and `show` is counted once. All of those are counted
-  under the open question's kind, and the grade's totals are the sums over every kind. Printing its
-  two lines is only tested.
+  rational or a rational multiple of yours. Placing a decimal point is only tested.
+- **Marks.** An answer earns one mark just when it's the true flip, term, leftover, convergent or
+  period, and a flip or a convergent is finished. The period earns that mark as a length or a list.
+- **What costs a mark.** An answer with the true value is never a slip, finished or not. Nor is a
+  command, or a line that can't be read. Any other answer is a slip, except that these may go
+  uncounted:
+  - for a flip, a rational number
+  - for a leftover, a fraction, or the leftover flipped
+  - for a convergent, a decimal, or what may be a mixed number
+  - for the period, a number that can't be a length, the one repeating term of a root such as √5,
+    or the true length with thousands commas.
+- **The score.** Each mark, slip, `hint` and `show` is counted once, under the kind of question that
+  was open. The grade's totals add up those counts.
 - **The order.** The questions come in order from step 0, and each but the period is answered or
   shown before the next. Only the true period, or `show` in its place, completes the lesson. Flips
-  and convergents are asked for just in a lesson by hand.
-- **Slips.** The slip that it picks is true of your answer: a term is too large or too small, a
-  flip, leftover or convergent is what that mistake gives, or the terms do or don't repeat at your
-  length. The square that it compares with your number is right, and on the side that it finds. The
-  two steps that refute a period are ones that you've done, and they differ. Putting those facts
-  into sentences is only tested.
-- **The convergents.** Each one that it works out is what the true terms come to, and in the closing
-  table the gap between its square and your number is exact. It works out as many as are asked for,
-  and stops for their size just when the next one's numerator has over 1,000 digits. It never asks
-  you for one that large.
+  and convergents are asked for only in a lesson by hand.
+- **Explaining a slip.** The slip that it picks is true of your answer: a term is too large or too
+  small, a flip, leftover or convergent is what that mistake gives, or the terms do or don't repeat
+  at your length. When it compares a square with your number, the square and the comparison are
+  right. When it names two steps to refute a period, you've done both, and they differ.
+- **The convergents.** Each one is what the true terms come to. In the closing table, the gap
+  between its square and your number is exact. The table is cut short only where the next numerator
+  has over 1,000 digits, and you're never asked for one that large.
 
 The proofs assume the claims of Stet's standard library and its big integers. They're about calls
 that return, and don't rule out a crash. `stet prove --list-claims` lists them.
@@ -122,8 +126,9 @@ that overflowed would stop the program too, and never give a wrong answer.
   with and without `--by-hand`, and checks each sentence of the replies with arithmetic of its own.
   test/transcripts/ has whole lessons that are replayed word for word. That the right list gets the
   same reply as the right length is tested too.
-- Which slip is named when several are true, how many convergents are asked for, and that each
-  square is closer than the last and on the other side.
+- Which slip is named when several are true.
+- How far the closing table goes, its decimals, and that each square is closer than the last and on
+  the other side.
 
 The tests also compare the terms and periods for every number up to 1,000 with Euclid's algorithm,
 and test/student.py works whole lessons through the built program, with convergents of her own.
