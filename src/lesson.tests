@@ -8,6 +8,16 @@ fn lesson_after(n: recurrence.Radicand, lines: [Str], is_by_hand: Bool = false) 
   lesson
 }
 
+// Returns the lesson on √n once it asks this question, at this step. Each earlier answer was shown.
+fn lesson_at(n: recurrence.Radicand, step: Size, question: Question, is_by_hand: Bool) -> Lesson {
+  var lesson = lesson_after(n, [], is_by_hand)
+  while lesson.question != question or lesson.step < step {
+    _ = lesson.respond(if lesson.question == :period { "" } else { "show" })
+  }
+
+  lesson
+}
+
 test "right answers lead to the next step" {
   var lesson = lesson_after(7, [])
   expect lesson.respond("2") == "Right. √7 is between 2 and 3, so the term is 2."
@@ -80,17 +90,43 @@ test "the right list earns just what the right length does, at any step and in e
   is_by_hand: Bool,
 ) {
   if n.isqrt() * n.isqrt() == n { return }
-  var by_length = lesson_after(n, [], is_by_hand)
-  while by_length.question != :period or by_length.step <= later_steps % 20 {
-    _ = by_length.respond(if by_length.question == :period { "" } else { "show" })
-  }
-
+  var by_length = lesson_at(n, 1 + later_steps % 20, :period, is_by_hand)
   var by_list = copy by_length
   period = by_length.expansion.period()
   terms = List.filled_by(period, at => "{by_length.expansion.term(at + 1)}").join(",")
   typed = if period > 1 and each(true, false) { terms } else { "[{n.isqrt()}; ({terms})]" }
   expect by_list.respond(typed) == by_length.respond("{period}")
   expect by_list == by_length and by_list.is_over
+}
+
+table Wrapping | open: Str | close: Str {
+  round        | "("       | ")"
+  square       | "["       | "]"
+  spaced       | " (\t"    | "\u{a0}) "
+}
+
+// As a length and as a term, the number may be true and false, false and true, both or neither.
+test "one whole number in brackets neither earns nor costs the period's mark" (
+  n: u8,
+  later_steps: u8,
+  is_by_hand: Bool,
+  other: u64,
+  inner: Wrapping,
+  outer: List<Wrapping>,
+) {
+  if n.isqrt() * n.isqrt() == n { return }
+  var lesson = lesson_at(n, 1 + later_steps % 5, :period, is_by_hand)
+  before = copy lesson
+  for number in ["{before.expansion.period()}", "{before.expansion.term(1)}", "0", "{other}"] {
+    for spelling in ["{number}", "0{number}", "+{number}", "{number}.0"] {
+      var typed = "{inner.open}{spelling}{inner.close}"
+      for wrapping in outer.first_items(100) { typed = "{wrapping.open}{typed}{wrapping.close}" }
+      reply = lesson.respond(typed)
+      expect lesson == before
+      expect reply
+        == "That could be a length or a term. Type a length without brackets. (Not counted.)"
+    }
+  }
 }
 
 test "a wrong list is a slip, and the question stays open" {
