@@ -4,6 +4,9 @@
 - **Is `12,352` a length or a list, when the period is 12,352?** By the ticket it's a wrong list,
   but then a correct answer would be marked wrong, against rule 1. So the true length with commas
   between its thousands isn't counted. Any other such number is marked as a list.
+- **Are `(+2)` and `(2.0)` "one whole number with only brackets around it"?** I took it that they
+  are, since one number in brackets must never earn the period's mark. A calculation, such as
+  `(1+1)` or `(4/2)`, is still a length.
 
 ## Rules that must always hold
 1. A correct answer is never marked wrong, however I write it. If the tutor can't read it, that
@@ -22,14 +25,15 @@
 11. The grade's two lines always agree.
 12. The right list of terms earns just what the right length does.
 13. The reply to a wrong list never gives away a term that I haven't reached.
+14. One number in brackets never earns the period's mark.
 
 ## Other rules that a user would notice
 - What's left over is the number minus its term, such as √7 − 2. Its reciprocal is neither right nor
   wrong: the tutor says what it wants and asks again.
 - A root sign covers only the next number or bracket, so `√7/9` is (√7)/9.
-- One number at the period question is a length, even in round brackets, and so are terms that are
-  run together, as in `1114`. The one repeating term of a root such as √5 isn't marked by itself.
-  The tutor asks for the count.
+- One bare number at the period question is a length, and so are terms that are run together, as in
+  `1114`. The one repeating term of a root such as √5 isn't marked by itself. The tutor asks for the
+  count.
 - A list's numbers are plain digits, of any size. A list with a sign, a comma at its end, two pairs
   of round brackets, or square ones and no semicolon can't be read, and nor can a list at any other
   question.

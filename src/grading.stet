@@ -55,6 +55,7 @@ pub type Misunderstanding =
   | decimal
   | mixed_number
   | not_one_fraction
+  | length_or_term
   | not_a_count
   | term_for_length
 
@@ -92,7 +93,8 @@ pub spec fn is_finished(answer: Answer, question: Question) -> Bool {
     :flip => not answer.has_root_in_divisor
     :convergent =>
       answer.is_one_fraction and not answer.has_decimal_point and not answer.may_be_mixed_number
-    :term | :leftover | :period => true
+    :period => not answer.is_in_brackets
+    :term | :leftover => true
   }
 }
 
@@ -185,6 +187,7 @@ pub spec fn Misunderstanding.is_true_of(
     :not_one_fraction => question == :convergent
       and not answer.is_one_fraction
       and is_correct(answer.value, question, expansion, step)
+    :length_or_term => question == :period and answer.is_in_brackets
     :not_a_count => question == :period and not (value.is_whole() and value.integer() >= 1)
     :term_for_length => question == :period
       and expansion.period() == 1
@@ -334,11 +337,14 @@ fn judge_convergent(answer: Answer, expansion: Expansion, step: Size) -> Verdict
 
 // The verdict is the same at every step, so a student who sees the period early is right too.
 fn judge_period(answer: Answer, expansion: Expansion) -> Verdict {
+  claim (result is :not_counted(:length_or_term)) == answer.is_in_brackets
   claim every step: Int {
-    (result is :right) == is_correct(answer.value, :period, expansion, step)
+    (result is :right) == earns_mark(answer, :period, expansion, step)
       and result.is_true_of(answer, :period, expansion, step)
   }
 
+  // The tutor writes the terms that repeat in brackets, so (2) may mean that the term 2 does.
+  if answer.is_in_brackets { return :not_counted(:length_or_term) }
   if answer.value.equals(expansion.period(), 0, 1) { return :right }
   length = answer.value.to_whole() else return :not_counted(:not_a_count)
   if length.compare(big.Integer.from_int(0)) <= 0 { return :not_counted(:not_a_count) }

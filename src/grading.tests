@@ -127,6 +127,13 @@ test "what isn't a length isn't marked as one" {
   expect verdict(5, 1, :period, "4") == :not_counted(:term_for_length)
 }
 
+// √6 is [2; 2, 4, 2, 4, …].
+test "brackets leave only the period uncounted, and only around one number" {
+  expect verdict(6, 1, :period, each("(2)", "[2]", "(3)", "(0)")) == :not_counted(:length_or_term)
+  expect verdict(6, 1, :period, each("2", "(1 + 1)")) == :right
+  expect verdict(6, 1, :term, each("(2)", "[2]")) == :right
+}
+
 fn list_verdict(n: recurrence.Radicand, done: Size, typed: Str) -> ListVerdict {
   list = notation.read_list(typed) else panic("this is a list")
   judge_list(list, Expansion.of(Root.of(n)), done)

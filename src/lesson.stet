@@ -180,6 +180,11 @@ pub fn Lesson.respond(edit self, typed: Str) -> Text {
     or (notation.read returned _ and not gave_equal_answer(was))
     or (gave_list() and not gave_correct_list(was))
 
+  // One number in brackets neither earns nor costs the period's mark.
+  claim if was.question == :period and (any notation.read returned x { x.is_in_brackets }) {
+    @score == was.score
+  }
+
   claim @score.shown() == was.score.shown() + if typed == "show" { 1 } else { 0 }
   claim @score.hints() == was.score.hints() + if is_hint { 1 } else { 0 }
 

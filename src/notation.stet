@@ -23,6 +23,7 @@ pub data Answer {
   has_decimal_point: Bool,
   is_one_fraction: Bool,      // It's a whole number, or one over another.
   may_be_mixed_number: Bool,  // It's a whole number and then a bracketed fraction, as in 4(4/11).
+  is_in_brackets: Bool,       // It's one whole number with only brackets around it, as in (2).
 }
 
 // The period, given as its terms.
@@ -33,6 +34,7 @@ pub data TermList {
 }
 
 const digits = ascii_set("0123456789")
+const brackets_and_spaces = ascii_set_where(c => c is '(' | ')' | '[' | ']' or c.is_space())
 const letters = ascii_set_where(c => c is 'a'..='z')
 
 // Other ways to type a symbol, each with the spelling that the parser knows.
@@ -52,7 +54,7 @@ fn respelled(typed: Str) -> Text {
 }
 
 // Reads 1, 1, 1, 4 or the tutor's own [2; (1, 1, 1, 4)], with or without round brackets. Returns
-// none for anything else, including one number by itself, which is a length.
+// none for anything else, including one number by itself.
 pub fn read_list(typed: Str) -> TermList? {
   text = respelled(typed)
   if inside(text, "[", "]") is some(form) {
@@ -98,7 +100,14 @@ pub fn read(typed: Str, n: Int) -> Answer {
     has_decimal_point: text.contains("."),
     is_one_fraction: is_one_fraction(text),
     may_be_mixed_number: may_be_mixed_number(text),
+    is_in_brackets: value.to_whole() is not none and is_one_number_in_brackets(text),
   }
+}
+
+// The text has been parsed, so its brackets match.
+fn is_one_number_in_brackets(text: Str) -> Bool {
+  bare = text.trim_chars(brackets_and_spaces)
+  bare != text.trim() and bare.trim_prefix("+").trim().bytes.all(c => c.is_digit() or c == '.')
 }
 
 // The text has been parsed, so with no other symbols in it, its brackets can only enclose. They

@@ -100,6 +100,14 @@ test "only a whole number and then a bracketed fraction may be a mixed number" {
   ).may_be_mixed_number
 }
 
+test "a number is in brackets only if it's whole, and there's nothing else around it" {
+  expect read(each("(2)", "[2]", " ( [ 12 ] ) ", "((0))", "(+2)", "(2.0)"), 7).is_in_brackets
+  expect not read(
+    each("2", " 2 ", "(2.5)", "(-2)", "(r)", "(√4)", "(1+1)", "(4/2)", "(1)(2)"),
+    7,
+  ).is_in_brackets
+}
+
 test "what the tutor writes, it reads back" (whole: Int, roots: Int, denominator: Int) {
   if denominator == 0 { return }
   expect read(Surd.of(whole, roots, denominator).text(12), 12).value

@@ -244,6 +244,7 @@ pub fn Step.clarify(self, misunderstanding: Misunderstanding) -> Text {
     :decimal => "Decimals aren't marked here. Write one fraction."
     :mixed_number => "That could be a product or a mixed number. Write one fraction."
     :not_one_fraction => "That's equal. Now write it as one fraction."
+    :length_or_term => "That could be a length or a term. Type a length without brackets."
     :not_a_count => ask_for_count
     :term_for_length => "If you mean that the term {@term} repeats, tell me how many terms that is."
   }

@@ -235,6 +235,8 @@ SENTENCES = {
             lambda s: not first_difference(s) and s.written[1:] != s.terms[1 : s.period + 1],
         "Type how many terms repeat, or list them with commas, or Enter to go on. (Not counted.)":
             lambda s: not (s.answer.is_whole() and s.answer > 0),
+        "That could be a length or a term. Type a length without brackets. (Not counted.)": lambda s:
+            re.fullmatch(r"\(\d+\)|\[\d+]", s.line),
         "If you mean that the term # repeats, tell me how many terms that is. (Not counted.)":
             lambda s, term: term == s.answer and set(s.terms[1:]) == {term},
         "Compare leftovers, not terms. Once a leftover comes back, all that follows repeats.":
@@ -318,6 +320,8 @@ def unfinished_forms(question, answer):
             top, bottom = answer.a.as_integer_ratio()
             forms += [f"{top // bottom}({top % bottom}/{bottom})", f"1({top}/{bottom})"]
         return forms
+    if question == "period" and answer.is_whole() and answer >= 0:
+        return [f"({answer})", f"[{answer}]"]
     return []
 
 
