@@ -218,6 +218,9 @@ pub fn judge(answer: Answer, question: Question, expansion: Expansion, step: Siz
   // An answer with the right value is never a slip, however it's written.
   claim if is_correct(answer.value, question, expansion, step) { result is not :wrong(_) }
 
+  // Nor is a flip or leftover with a decimal point, which may be the right value rounded.
+  claim if question is :flip | :leftover and answer.has_decimal_point { result is not :wrong(_) }
+
   match question {
     :flip => judge_flip(answer, expansion, step)
     :term => judge_term(answer, expansion, step)

@@ -180,6 +180,12 @@ pub fn Lesson.respond(edit self, typed: Str) -> Text {
     or (notation.read returned _ and not gave_equal_answer(was))
     or (gave_list() and not gave_correct_list(was))
 
+  // A flip or leftover with a decimal point never costs a mark.
+  claim if was.question is :flip | :leftover
+      and (any notation.read returned x { x.has_decimal_point }) {
+    @score.slips() == was.score.slips()
+  }
+
   // One number in brackets neither earns nor costs the period's mark.
   claim if was.question == :period and (any notation.read returned x { x.is_in_brackets }) {
     @score == was.score
