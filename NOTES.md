@@ -26,6 +26,7 @@
 12. The right list of terms earns just what the right length does.
 13. The reply to a wrong list never gives away a term that I haven't reached.
 14. One number in brackets never earns the period's mark.
+15. A flip or leftover with a decimal point never costs me a mark, and earns one only if it's exact.
 
 ## Other rules that a user would notice
 - What's left over is the number minus its term, such as √7 − 2. Its reciprocal is neither right nor
@@ -44,9 +45,11 @@
   which of her guesses were good.
 - The true period is accepted at any step from step 1 on, even before it has come around.
 - Saying that the pattern hasn't come around is never a slip. If it has, the tutor gives a nudge.
-- These aren't marked either: a decimal or plain fraction for a leftover, what has two readings
-  (`1/2√3`, `1 / 2/3` or `0.1(6)`), a division by zero, brackets nested about 200 deep, and a root
-  that's neither rational nor a multiple of the lesson's, even in a product such as `√2·√3` for √6.
+- A plain fraction for a leftover isn't marked. A whole value with no decimal point, such as `0` or
+  `3/3`, is a slip.
+- These aren't marked either: what has two readings (`1/2√3`, `1 / 2/3` or `0.1(6)`), a division by
+  zero, brackets nested about 200 deep, and a root that's neither rational nor a multiple of the
+  lesson's, even in a product such as `√2·√3` for √6.
 - Nor is an answer with `[x]` or `{x}`, which may group or mean the whole part and the fractional
   part. They're read only after a root sign, as in `sqrt{7}`, and in `[k]` for a whole number k.
 - The grade is right answers out of right answers, slips and shown answers, rounded down to a whole
@@ -61,7 +64,7 @@
 With `--by-hand`:
 - An equal flip is unfinished if any divisor has a root written in it, even one that works out
   whole, as in `(r+2)/√9`. A division under a root sign, as in `√(7/9)`, is fine. A flip whose value
-  is rational isn't marked.
+  is rational isn't marked, and nor is a wrong one with a decimal point.
 - Any other wrong flip is a slip, however it's written. The tutor names the first of these that fits
   its value, shown here for (√19 − 2)/3, which flips to (√19 + 2)/5: the leftover itself; the wrong
   sign in the conjugate, (√19 − 2)/5; the leftover's denominator lost from the top, (√19 + 2)/15;

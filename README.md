@@ -34,11 +34,13 @@ step from step 1 on. If just one term repeats, use the last two forms, as in `[2
 wrong list is a slip, and if it differs from a step that you've done, the tutor names the first. A
 list that trails off in dots isn't counted. If the terms won't fit on a line, give their length.
 
-Some answers could mean two things. They neither earn nor cost a mark, and the question stays open:
+An answer that may be rounded, or could mean two things, neither earns nor costs a mark, and the
+question stays open:
 
 | What isn't counted | Such as | Type instead |
 |-|-|-|
 | one whole number in brackets as the period, whatever its value | `(2)`, `[2]` | `2` for a length, or `[2; (2)]` for a term |
+| a flip or leftover with a decimal point, unless it's exact | `0.00`, `r/3 - 0.333` | the root and fractions, as in `r/3 - 1/3` |
 
 It says that things are too large to handle, and stops with exit code 1, at a number of over 18
 digits, a period of over 1,000,000 terms, a convergent whose numerator has over 1,000 digits, or a

@@ -51,6 +51,7 @@ pub type Slip =
 pub type Misunderstanding =
   | root_in_divisor
   | approximated
+  | rounded  // It keeps the root, but has a decimal point and isn't exact.
   | already_flipped
   | decimal
   | mixed_number
@@ -178,8 +179,13 @@ pub spec fn Misunderstanding.is_true_of(
     :root_in_divisor => question == :flip
       and answer.has_root_in_divisor
       and is_correct(answer.value, question, expansion, step)
-    :approximated =>
-      value.roots == 0 and (question == :flip or (question == :leftover and not value.is_whole()))
+    :approximated => value.roots == 0
+      and question is :flip | :leftover
+      and (question == :flip or answer.has_decimal_point or not value.is_whole())
+    :rounded => value.roots != 0
+      and question is :flip | :leftover
+      and answer.has_decimal_point
+      and not is_correct(answer.value, question, expansion, step)
     :already_flipped => question == :leftover
       and value.equals(Value { whole: next.offset, roots: 1, denominator: next.denominator })
     :decimal => question == :convergent and answer.has_decimal_point
@@ -236,6 +242,7 @@ fn judge_flip(answer: Answer, expansion: Expansion, step: Size) -> Verdict {
     == (result is :right | :not_counted(:root_in_divisor))
   claim result.is_true_of(answer, :flip, expansion, step)
   claim if answer.value.is_rational() { result is :not_counted(:approximated) }
+  claim if answer.has_decimal_point { result is not :wrong(_) }
 
   x = expansion.quotient(step)
   if answer.value.equals(x.offset, 1, x.denominator) {
@@ -243,6 +250,7 @@ fn judge_flip(answer: Answer, expansion: Expansion, step: Size) -> Verdict {
   }
 
   if answer.value.is_rational() { return :not_counted(:approximated) }
+  if answer.has_decimal_point { return :not_counted(:rounded) }
   :wrong(flip_slip(answer.value, x.offset, x.denominator, expansion.quotient(step - 1).denominator))
 }
 
@@ -274,6 +282,7 @@ fn judge_term(answer: Answer, expansion: Expansion, step: Size) -> Verdict {
 fn judge_leftover(answer: Answer, expansion: Expansion, step: Size) -> Verdict {
   claim result is :right or not is_correct(answer.value, :leftover, expansion, step)
   claim result.is_true_of(answer, :leftover, expansion, step)
+  claim if answer.has_decimal_point { result is not :wrong(_) }
 
   x = expansion.quotient(step)
   term = expansion.term(step)
@@ -282,10 +291,11 @@ fn judge_leftover(answer: Answer, expansion: Expansion, step: Size) -> Verdict {
   // This can't be marked right, since a lost sign sometimes gives the same number, as for √2.
   next = expansion.quotient(step + 1)
   if answer.value.equals(next.offset, 1, next.denominator) { return :not_counted(:already_flipped) }
-  if answer.value.is_rational() and answer.value.to_whole() is none {
+  if answer.value.is_rational() and (answer.has_decimal_point or answer.value.to_whole() is none) {
     return :not_counted(:approximated)
   }
 
+  if answer.has_decimal_point { return :not_counted(:rounded) }
   :wrong(leftover_slip(answer.value, x.offset, x.denominator, term))
 }
 

@@ -44,7 +44,7 @@ test "each slip in a leftover is told apart" {
   expect verdict(7, 1, :leftover, "(1-r)/3") == :wrong(:subtracted_backward)
   expect verdict(19, 2, :leftover, "(r+3)/5") == :wrong(:sign_lost)
   expect verdict(7, 1, :leftover, "r-1/3") == :wrong(:brackets_missing)
-  expect verdict(7, 1, :leftover, "0") == :wrong(:root_lost)
+  expect verdict(7, 1, :leftover, each("0", "3/3")) == :wrong(:root_lost)
   expect verdict(7, 1, :leftover, each("r-1", "(r-1)/2")) == :wrong(:wrong_denominator)
   expect verdict(7, 1, :leftover, "(r-2)/3") == :wrong(:wrong_numerator)
   expect verdict(7, 1, :leftover, "(r-4)/5") == :wrong(:wrong_leftover)
@@ -61,6 +61,20 @@ test "a decimal or a flipped leftover is neither right nor wrong" {
   expect verdict(2, 0, :leftover, "r+1") == :not_counted(:already_flipped)
 }
 
+// Step 3 of √19 flips to (√19 + 3)/2, and leaves (√19 - 3)/2, which flips to (√19 + 3)/5.
+test "with a decimal point, a flip or leftover is right if it's exact, and is never a slip" {
+  expect verdict(19, 3, :flip, "r/2 + 1.5") == :right
+  expect verdict(19, 3, :leftover, "r/2 - 1.5") == :right
+  expect verdict(19, 3, :flip, "5.0/(r-3)") == :not_counted(:root_in_divisor)
+  expect verdict(19, 3, :leftover, "0.2r + 0.6") == :not_counted(:already_flipped)
+
+  question: Question = each(:flip, :leftover)
+  expect verdict(19, 3, question, each("0.00", "1.0", "1.", "r/r + .0"))
+    == :not_counted(:approximated)
+  expect verdict(19, 3, question, each("r/2 - 1.49", "0.333r", "r - 3.0/2", "1.0/r"))
+    == :not_counted(:rounded)
+}
+
 // The student here knows nothing of the recurrence. She only subtracts and flips.
 test "a leftover is right in any terms, and wrong if it's off by a hair" (n: u16, scale: u32) {
   if n.isqrt() * n.isqrt() == n or scale == 0 { return }
@@ -71,8 +85,11 @@ test "a leftover is right in any terms, and wrong if it's off by a hair" (n: u16
     expect judge(notation.read("{scale}{leftover}/{scale}", n), :leftover, expansion, step)
       == :right
 
-    almost = notation.read("{leftover} + 0.000000000000000000000000000001", n)
+    almost = notation.read("{leftover} + 1/1000000000000000000000000000000", n)
     expect judge(almost, :leftover, expansion, step) is :wrong(_)
+
+    rounded = notation.read("{leftover} + 0.000000000000000000000000000001", n)
+    expect judge(rounded, :leftover, expansion, step) == :not_counted(:rounded)
     x = "1/{leftover}"
   }
 }

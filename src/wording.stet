@@ -240,6 +240,7 @@ pub fn Step.clarify(self, misunderstanding: Misunderstanding) -> Text {
   match misunderstanding {
     :root_in_divisor => "That's equal, but a root is still in a denominator."
     :approximated => "No decimal or plain fraction is exact here. Keep √{@n} in your answer."
+    :rounded => "That isn't exactly right. Write it without decimals."
     :already_flipped => "That's the leftover flipped. First give me {@quotient()} - {@term} itself."
     :decimal => "Decimals aren't marked here. Write one fraction."
     :mixed_number => "That could be a product or a mixed number. Write one fraction."

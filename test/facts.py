@@ -111,6 +111,8 @@ SENTENCES = {
             s.answer == s.x and s.is_unfinished,
         "No decimal or plain fraction is exact here. Keep @ in your answer. (Not counted.)":
             lambda s, root: root == s.root and s.answer.b == 0,
+        "That isn't exactly right. Write it without decimals. (Not counted.)": lambda s:
+            "." in s.line and s.answer != s.x and s.answer.b != 0,
         "That's what was left over. Work out 1 over it.": lambda s: first_slip(s) == "leftover",
         "Check the sign: the conjugate of @ is @.": lambda s, top, conjugate:
             first_slip(s) == "sign" and top + conjugate == 2 * s.root and conjugate == s.x / s.x.b,
@@ -206,6 +208,8 @@ SENTENCES = {
             typed == s.answer != x - term and x == s.x and term == s.term,
         "No decimal or plain fraction is exact here. Keep @ in your answer. (Not counted.)":
             lambda s, root: root == s.root and s.answer.b == 0,
+        "That isn't exactly right. Write it without decimals. (Not counted.)": lambda s:
+            "." in s.line and s.answer != s.left and s.answer.b != 0,
         "That's the leftover flipped. First give me @ - # itself. (Not counted.)":
             lambda s, x, term: s.answer == 1 / s.left and x == s.x and term == s.term,
         "Take the term away, and leave @ as it is.": lambda s, root: root == s.root and s.x.b == 1,
@@ -360,6 +364,10 @@ def plan(n, by_hand):
                 answer = Number(0, 0, n) + each
                 for line in unfinished_forms(question, answer):
                     yield line, SimpleNamespace(**here, answer=answer, line=line, is_unfinished=True)
+            for each in answers if question in ["flip", "leftover"] else []:
+                answer = Number(0, 0, n) + each
+                line = f"1.0*({answer})"
+                yield line, SimpleNamespace(**here, answer=answer, line=line, is_unfinished=False)
             for each in answers if moves_on else answers + [right]:
                 answer = Number(0, 0, n) + each
                 line = str(answer)
@@ -385,6 +393,8 @@ def work(n, by_hand):
             check(s, sentence)
         if hasattr(s, "written"):
             check_wrong_list(s, reply[0])
+        if "." in line:
+            assert reply[0].endswith("(Not counted.)"), (n, line)
         if line == "":
             assert ("look back" in part) == has_come_around(s), n
         marks[s.question] += reply[0].startswith("Right.")
