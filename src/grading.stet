@@ -227,6 +227,11 @@ pub fn judge(answer: Answer, question: Question, expansion: Expansion, step: Siz
   // Nor is a flip or leftover with a decimal point, which may be the right value rounded.
   claim if question is :flip | :leftover and answer.has_decimal_point { result is not :wrong(_) }
 
+  // What may have a mixed number in it isn't marked by its value as a product.
+  claim if question is :flip | :leftover | :convergent and answer.may_be_mixed_number {
+    result is :not_counted(:mixed_number)
+  }
+
   match question {
     :flip => judge_flip(answer, expansion, step)
     :term => judge_term(answer, expansion, step)

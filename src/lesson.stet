@@ -186,6 +186,12 @@ pub fn Lesson.respond(edit self, typed: Str) -> Text {
     @score.slips() == was.score.slips()
   }
 
+  // A flip, leftover or convergent that may have a mixed number in it neither earns nor costs one.
+  claim if was.question is :flip | :leftover | :convergent
+      and (any notation.read returned x { x.may_be_mixed_number }) {
+    @score == was.score
+  }
+
   // One number in brackets neither earns nor costs the period's mark.
   claim if was.question == :period and (any notation.read returned x { x.is_in_brackets }) {
     @score == was.score

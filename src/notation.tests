@@ -285,7 +285,7 @@ fn Formula.is_one_fraction(self) -> Bool {
 
 // Whether `beside` writes this as bare digits and then a fraction.
 fn Formula.may_be_mixed_number(self) -> Bool {
-  @bare() is :side_by_side(:whole(_), y) and y.bare().is_quotient() and y.is_one_fraction()
+  self is :side_by_side(:whole(_), y) and y.bare().is_quotient() and y.is_one_fraction()
 }
 
 test "what's said of how a formula is written is true" (formula: Formula) {
@@ -294,7 +294,34 @@ test "what's said of how a formula is written is true" (formula: Formula) {
   expect answer.has_root_in_divisor == formula.has(x => x is :quotient(_, _, y) and y.has_root())
   expect answer.has_decimal_point == formula.has(x => x is :hundredths(_))
   expect answer.is_one_fraction == formula.is_one_fraction()
-  expect answer.may_be_mixed_number == formula.may_be_mixed_number()
+  expect answer.may_be_mixed_number == formula.has(x => x.may_be_mixed_number())
+}
+
+// Few formulas have one by chance, so this puts one in.
+test "what may be a mixed number is noticed wherever it stands" (
+  whole: u16,
+  top: u16,
+  over: Over,
+  bottom: u16,
+  x: Formula,
+  y: Formula,
+) {
+  mixed = Formula.side_by_side(:whole(whole), :quotient(:whole(top), over, :whole(bottom)))
+  for inner in combinations(mixed, x) {
+    for formula in combinations(inner, y) {
+      if formula.value() is not none { expect read(formula.text(:anywhere), 7).may_be_mixed_number }
+    }
+  }
+}
+
+// Returns a formula by itself, and on each side of each operation with another.
+fn combinations(x: Formula, other: Formula) -> List<Formula> {
+  var all: List<Formula> = [x, :negated(:hyphen, x)]
+  for (a, b) in [(x, other), (other, x)] {
+    all.append([:sum(a, b), :product(a, :star, b), :side_by_side(a, b), :quotient(a, :slash, b)])
+  }
+
+  all
 }
 
 // Notation that a student may bring from her course, whether or not the tutor knows it.
