@@ -27,6 +27,7 @@
 13. The reply to a wrong list never gives away a term that I haven't reached.
 14. One number in brackets never earns the period's mark.
 15. A flip or leftover with a decimal point never costs me a mark, and earns one only if it's exact.
+16. What could mean two things in one of the ways that README.md lists never costs me a mark.
 
 ## Other rules that a user would notice
 - What's left over is the number minus its term, such as √7 − 2. Its reciprocal is neither right nor
@@ -52,6 +53,9 @@
   lesson's, even in a product such as `√2·√3` for √6.
 - Nor is an answer with `[x]` or `{x}`, which may group or mean the whole part and the fractional
   part. They're read only after a root sign, as in `sqrt{7}`, and in `[k]` for a whole number k.
+- A whole number and then a bracketed fraction is a product just after a root sign, as in
+  `√19(1/2)`, and at the term and period questions. So are `(4)(4/11)` and `4(4)/11`. An answer
+  that has both a decimal point and what may be a mixed number gets the reply about mixed numbers.
 - The grade is right answers out of right answers, slips and shown answers, rounded down to a whole
   percent. Hints are counted, but cost nothing.
 - The convergents go as far as the student worked, and to at least eight once she has the period.
@@ -73,8 +77,6 @@ With `--by-hand`:
   a space between them, as in `4 4/11`, can't be read, here as elsewhere. A convergent with a
   decimal point is never marked. One with a sign, such as `+3` or `-9/-2`, is unfinished, and
   `9 ÷ 2` is one fraction.
-- A convergent that's just a whole number and then a bracketed fraction, such as `4(4/11)`, isn't
-  counted, whatever its value. `(4)(4/11)` and `4(4)/11` are still products.
 - Any other wrong convergent is a slip. The tutor names the first of these that fits its value:
   upside down; the last step's convergent; from step 2 on, the last two convergents' tops and
   bottoms added, with the term left out; anything else.

@@ -41,6 +41,7 @@ question stays open:
 |-|-|-|
 | one whole number in brackets as the period, whatever its value | `(2)`, `[2]` | `2` for a length, or `[2; (2)]` for a term |
 | a flip or leftover with a decimal point, unless it's exact | `0.00`, `r/3 - 0.333` | the root and fractions, as in `r/3 - 1/3` |
+| a flip, leftover or convergent with a whole number and then a bracketed fraction anywhere in it, whatever its value | `4(4/11)`, `r/2 - 1(1/2)` | one fraction, as in `48/11` or `r/2 - 3/2`, or a `*` for a product |
 
 It says that things are too large to handle, and stops with exit code 1, at a number of over 18
 digits, a period of over 1,000,000 terms, a convergent whose numerator has over 1,000 digits, or a
@@ -62,9 +63,8 @@ leftover, the convergent and the period.
 
 The flip is 1 over the last leftover, with no root in any divisor. The convergent is what the terms
 so far come to, as a whole number or one over another. Neither has to be reduced. An answer that's
-equal but unfinished, such as `2 + 1/2`, neither earns nor costs a mark. Nor does a convergent such
-as `4(4/11)`, which could be a product or a mixed number. The grade gets a second line, to show what
-needs practice:
+equal but unfinished, such as `2 + 1/2`, neither earns nor costs a mark. The grade gets a second
+line, to show what needs practice:
 
     By question: flips 2 of 9, terms 3 of 3, leftovers 3 of 3, convergents 1 of 1.
 

@@ -91,11 +91,12 @@ pub proof fn flip_is_reciprocal(answer: Surd, expansion: Expansion, step: Int) {
 // Whether an answer is written in the way that its question asks.
 pub spec fn is_finished(answer: Answer, question: Question) -> Bool {
   match question {
-    :flip => not answer.has_root_in_divisor
+    :flip => not answer.has_root_in_divisor and not answer.may_be_mixed_number
+    :term => true
+    :leftover => not answer.may_be_mixed_number
     :convergent =>
       answer.is_one_fraction and not answer.has_decimal_point and not answer.may_be_mixed_number
     :period => not answer.is_in_brackets
-    :term | :leftover => true
   }
 }
 
@@ -189,7 +190,7 @@ pub spec fn Misunderstanding.is_true_of(
     :already_flipped => question == :leftover
       and value.equals(Value { whole: next.offset, roots: 1, denominator: next.denominator })
     :decimal => question == :convergent and answer.has_decimal_point
-    :mixed_number => question == :convergent and answer.may_be_mixed_number
+    :mixed_number => question is :flip | :leftover | :convergent and answer.may_be_mixed_number
     :not_one_fraction => question == :convergent
       and not answer.is_one_fraction
       and is_correct(answer.value, question, expansion, step)
@@ -233,6 +234,7 @@ pub fn judge(answer: Answer, question: Question, expansion: Expansion, step: Siz
   }
 
   match question {
+    :flip | :leftover | :convergent if answer.may_be_mixed_number => :not_counted(:mixed_number)
     :flip => judge_flip(answer, expansion, step)
     :term => judge_term(answer, expansion, step)
     :leftover => judge_leftover(answer, expansion, step)
@@ -242,7 +244,7 @@ pub fn judge(answer: Answer, question: Question, expansion: Expansion, step: Siz
 }
 
 fn judge_flip(answer: Answer, expansion: Expansion, step: Size) -> Verdict {
-  proved require step >= 1
+  proved require step >= 1 and not answer.may_be_mixed_number
   claim is_correct(answer.value, :flip, expansion, step)
     == (result is :right | :not_counted(:root_in_divisor))
   claim result.is_true_of(answer, :flip, expansion, step)
@@ -285,6 +287,7 @@ fn judge_term(answer: Answer, expansion: Expansion, step: Size) -> Verdict {
 }
 
 fn judge_leftover(answer: Answer, expansion: Expansion, step: Size) -> Verdict {
+  proved require not answer.may_be_mixed_number
   claim result is :right or not is_correct(answer.value, :leftover, expansion, step)
   claim result.is_true_of(answer, :leftover, expansion, step)
   claim if answer.has_decimal_point { result is not :wrong(_) }
@@ -328,18 +331,14 @@ fn has_numerator(answer: Surd, offset: Int) -> Bool {
 }
 
 fn judge_convergent(answer: Answer, expansion: Expansion, step: Size) -> Verdict {
-  proved require step >= 1
+  proved require step >= 1 and not answer.may_be_mixed_number
   claim (result is :not_counted(:decimal)) == answer.has_decimal_point
-  claim (result is :not_counted(:mixed_number))
-    == (answer.may_be_mixed_number and not answer.has_decimal_point)
   claim answer.has_decimal_point
-    or answer.may_be_mixed_number
     or is_correct(answer.value, :convergent, expansion, step)
       == (result is :right | :not_counted(:not_one_fraction))
   claim result.is_true_of(answer, :convergent, expansion, step)
 
   if answer.has_decimal_point { return :not_counted(:decimal) }
-  if answer.may_be_mixed_number { return :not_counted(:mixed_number) }
   pair = Pair.before(expansion, step)
   due = pair.next(expansion.term(step))
   if answer.value.is_ratio(due.top, due.bottom) {

@@ -111,6 +111,15 @@ test "a convergent that may be a mixed number isn't counted, whatever its value"
   expect verdict(19, 3, :convergent, "4*(4/11)") == :wrong(:wrong_convergent)
 }
 
+// As a mixed number, 3(1/2) is wrong here and 1(1/2) is right. As products, it's the reverse.
+test "nor is a flip or a leftover, and that's said before anything about a decimal" {
+  question: Question = each(:flip, :leftover, :convergent)
+  expect verdict(19, 3, question, "r/2 {each("+", "-")} {each(1, 3)}(1/2)")
+    == :not_counted(:mixed_number)
+  expect verdict(19, 3, question, each("0.5r - 1(1/2)", "1.0 * 4(4/11)"))
+    == :not_counted(:mixed_number)
+}
+
 test "at any other question, a whole number and a bracketed fraction are a product" {
   expect verdict(19, 3, :term, "2(3/2)") == :right
   expect verdict(19, 3, :period, "4(3/2)") == :right

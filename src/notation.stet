@@ -22,7 +22,7 @@ pub data Answer {
   has_root_in_divisor: Bool,
   has_decimal_point: Bool,
   is_one_fraction: Bool,      // It's a whole number, or one over another.
-  may_be_mixed_number: Bool,  // It's a whole number and then a bracketed fraction, as in 4(4/11).
+  may_be_mixed_number: Bool,  // It has a whole number and then a bracketed fraction, as in 4(4/11).
   is_in_brackets: Bool,       // It's one whole number with only brackets around it, as in (2).
 }
 
@@ -99,7 +99,7 @@ pub fn read(typed: Str, n: Int) -> Answer {
     has_root_in_divisor: parser.has_root_in_divisor,
     has_decimal_point: text.contains("."),
     is_one_fraction: is_one_fraction(text),
-    may_be_mixed_number: may_be_mixed_number(text),
+    may_be_mixed_number: parser.may_be_mixed_number,
     is_in_brackets: value.to_whole() is not none and is_one_number_in_brackets(text),
   }
 }
@@ -110,26 +110,20 @@ fn is_one_number_in_brackets(text: Str) -> Bool {
   bare != text.trim() and bare.trim_prefix("+").trim().bytes.all(c => c.is_digit() or c == '.')
 }
 
-// The text has been parsed, so with no other symbols in it, its brackets can only enclose. They
-// turn into spaces, so that the product 2(3) isn't taken for 23.
+// This only matters for text that parses, so with no other symbols in it, its brackets can only
+// enclose. They turn into spaces, so that the product 2(3) isn't taken for 23.
 fn is_one_fraction(text: Str) -> Bool {
   bare = text.replace("(", " ").replace(")", " ").replace("÷", "/")
   bare.count("/") <= 1 and bare.split('/').all(part => part.trim().bytes.all(c => c.is_digit()))
 }
 
-// This text has been parsed too, so its brackets match.
-fn may_be_mixed_number(text: Str) -> Bool {
-  plain = text.replace("[", "(").replace("]", ")").replace("÷", "/")
-  var input = scan.new(plain)
-  while input.eat_token("(") {}
-  if input.eat_word(digits).is_empty() or not input.eat_token("(") { return false }
-
-  // That bracket has to be still open at the slash, as it isn't in 4(4)/11.
-  (top, bottom) = input.rest.cut('/')
-  bottom is not none and top.count(")") <= top.count("(") and is_one_fraction(input.rest)
+type Parser {
+  input: scan.Scanner,
+  n: Int,
+  roots_read: Size = 0,
+  has_root_in_divisor: Bool = false,
+  may_be_mixed_number: Bool = false,
 }
-
-type Parser { input: scan.Scanner, n: Int, roots_read: Size = 0, has_root_in_divisor: Bool = false }
 
 fn Parser.sum(edit self) -> Surd {
   var value = @product()
@@ -175,10 +169,33 @@ fn Parser.signed(edit self) -> Surd {
     if @input.eat_token("-") {
       is_negative = not is_negative
     } else if not @input.eat_token("+") {
+      // The number just after a root sign isn't read here, so √19(1/2) is only a product.
+      if @is_at_mixed_number() { @may_be_mixed_number = true }
       value = @atom()
       return if is_negative { value.neg() } else { value }
     }
   }
+}
+
+fn Parser.is_at_mixed_number(self) -> Bool {
+  var ahead = scan.new(@input.rest)
+  if ahead.eat_word(digits).is_empty() { return false }
+  group = leading_group(ahead.rest.trim_start()) else return false
+  fraction = group.replace("[", "(").replace("]", ")")
+  (fraction.contains("/") or fraction.contains("÷")) and is_one_fraction(fraction)
+}
+
+// If the text starts with a round or square bracket, returns it as far as the one that closes that.
+fn leading_group(text: Str) -> Str? {
+  var depth = 0
+  for at, c in text.bytes {
+    if c is '(' | '[' { depth += 1 }
+    if depth == 0 { return none }
+    if c is ')' | ']' { depth -= 1 }
+    if depth == 0 { return text[..at + 1] }
+  }
+
+  none
 }
 
 fn Parser.atom(edit self) -> Surd {

@@ -95,9 +95,31 @@ test "only a whole number and then a bracketed fraction may be a mixed number" {
     7,
   ).may_be_mixed_number
   expect not read(
-    each("-4(4/11)", "4(-4/11)", "4(4/11) + 0", "4(4/11)/2", "4(4/11)(2)", "4(2)(4/11)"),
+    each("4(-4/11)", "4(2)(4/11)", "4(4/11 + 0)", "4((4/11)(2))", "4(4/1.1)", ".4(4/11)", "4r/11"),
     7,
   ).may_be_mixed_number
+}
+
+test "a mixed number may be anywhere but just after a root sign" {
+  expect read(
+    each(
+      "-4(4/11)",
+      "4(4/11) + 0",
+      "4(4/11)/2",
+      "4(4/11)(2)",
+      "2*4(4/11)",
+      "√(7(1/4))",
+      "r-1(1/2)",
+    ),
+    7,
+  ).may_be_mixed_number
+  expect not read(
+    each("√7(1/2)", "2 sqrt 28 (1/2)", "root7(1/2)", "√(7)(1/2)"),
+    7,
+  ).may_be_mixed_number
+  expect read("r/2(1/2)", 7) fails :ambiguous
+  expect read("r - 1[1/2]", 7) fails :ambiguous_brackets
+  expect read("r - 1(1/0)", 7) fails :divides_by_zero
 }
 
 test "a number is in brackets only if it's whole, and there's nothing else around it" {

@@ -80,6 +80,10 @@ def first_slip(s):
     return next((name for name, value in slips.items() if s.answer == value), "other")
 
 
+def has_mixed_number(s):
+    return re.search(r"\d\(\d+/\d+\)", s.line)
+
+
 def lists(s, terms, last):
     return terms == ", ".join(map(str, s.terms[1 : last + 1]))
 
@@ -113,6 +117,7 @@ SENTENCES = {
             lambda s, root: root == s.root and s.answer.b == 0,
         "That isn't exactly right. Write it without decimals. (Not counted.)": lambda s:
             "." in s.line and s.answer != s.x and s.answer.b != 0,
+        "That could be a product or a mixed number. Write one fraction. (Not counted.)": has_mixed_number,
         "That's what was left over. Work out 1 over it.": lambda s: first_slip(s) == "leftover",
         "Check the sign: the conjugate of @ is @.": lambda s, top, conjugate:
             first_slip(s) == "sign" and top + conjugate == 2 * s.root and conjugate == s.x / s.x.b,
@@ -135,8 +140,7 @@ SENTENCES = {
         "That's equal. Now write it as one fraction. (Not counted.)": lambda s:
             s.answer == convergent(s) and s.is_unfinished and "." not in s.line,
         "Decimals aren't marked here. Write one fraction. (Not counted.)": lambda s: "." in s.line,
-        "That could be a product or a mixed number. Write one fraction. (Not counted.)": lambda s:
-            re.fullmatch(r"\d+\(\d+/\d+\)", s.line),
+        "That could be a product or a mixed number. Write one fraction. (Not counted.)": has_mixed_number,
         "That's upside down.": lambda s: first_slip(s) == "upside down",
         "That's the last step's convergent. Use the term # too.": lambda s, term:
             first_slip(s) == "last" and term == s.term,
@@ -210,6 +214,7 @@ SENTENCES = {
             lambda s, root: root == s.root and s.answer.b == 0,
         "That isn't exactly right. Write it without decimals. (Not counted.)": lambda s:
             "." in s.line and s.answer != s.left and s.answer.b != 0,
+        "That could be a product or a mixed number. Write one fraction. (Not counted.)": has_mixed_number,
         "That's the leftover flipped. First give me @ - # itself. (Not counted.)":
             lambda s, x, term: s.answer == 1 / s.left and x == s.x and term == s.term,
         "Take the term away, and leave @ as it is.": lambda s, root: root == s.root and s.x.b == 1,
@@ -316,10 +321,13 @@ def list_text(first, *run):
 
 def unfinished_forms(question, answer):
     """Returns ways to write this value that can't earn a mark."""
+    mixed = [f"{answer - 1} + 2(1/2)", f"{answer + Fraction(3, 2)} - 1(1/2)"]
     if question == "flip":
-        return [f"({answer})/√1", f"7({answer})r ÷ (7r)"]
+        return [f"({answer})/√1", f"7({answer})r ÷ (7r)", *mixed]
+    if question == "leftover":
+        return mixed
     if question == "convergent":
-        forms = [f"{answer - 1} + 1", f"1.0*({answer})"]
+        forms = [f"{answer - 1} + 1", f"1.0*({answer})", *mixed]
         if answer.b == 0 and answer.a >= 0:
             top, bottom = answer.a.as_integer_ratio()
             forms += [f"{top // bottom}({top % bottom}/{bottom})", f"1({top}/{bottom})"]
