@@ -140,6 +140,17 @@ test "a wrong list is a slip, and the question stays open" {
   expect lesson.step == 2 and lesson.question == :period and not lesson.is_over
 }
 
+const about_thousands =
+  "If a comma marks thousands, leave it out. If not, put a space after it. (Not counted.)"
+
+// √1000002 is [1000; 1000, 2000, …].
+test "terms with commas after their thousands aren't a slip" {
+  var lesson = lesson_at(1_000_002, 2, :period, false)
+  expect lesson.respond("1,000, 2,000") == about_thousands
+  expect lesson.score.period == Tally {}
+  expect lesson.respond("1000, 2000").starts_with("Right.")
+}
+
 // This root's period has 12,352 terms.
 test "the true length with a comma after its thousands isn't a slip, though it reads as a list" {
   var lesson = lesson_after(1_000_000_007, ["show", "show", "show", "show"])
