@@ -151,6 +151,31 @@ test "terms with commas after their thousands aren't a slip" {
   expect lesson.respond("1000, 2000").starts_with("Right.")
 }
 
+// Each of these roots has a term of at least 1,000, and a period of one or two.
+test "numbers with thousands commas are never marked, and without them a wrong list is a slip" (
+  more: u16,
+  guesses: List<u32>,
+) {
+  floor = 500 + Int(more)
+  comma = each(",", ", ")
+  for n in [floor * floor + 1, floor * floor + 2, floor * floor + 2 * floor] {
+    before = lesson_at(n, 2, :period, false)
+    terms = List.filled_by(before.expansion.period(), at => before.expansion.term(at + 1))
+    wrong = guesses.map(guess => Int(guess)) + terms + terms
+    for (open, close) in [("", ""), ("(", ")"), ("[{floor}; ", "]"), ("[{floor};(", ")]")] {
+      var lesson = copy before
+      for listed in [terms, wrong] {
+        typed = listed.map(term => term.with_commas()).join(comma)
+        expect lesson.respond("{open}{typed}{close}") == about_thousands
+        expect lesson == before
+      }
+
+      _ = lesson.respond("{open}{wrong.map(term => "{term}").join(", ")}{close}")
+      expect lesson.score.period == Tally { slips: 1 }
+    }
+  }
+}
+
 // This root's period has 12,352 terms.
 test "the true length with a comma after its thousands isn't a slip, though it reads as a list" {
   var lesson = lesson_after(1_000_000_007, ["show", "show", "show", "show"])
