@@ -1,9 +1,6 @@
 # Notes
 
 ## Open questions about the spec
-- **Is `12,352` a length or a list, when the period is 12,352?** By the ticket it's a wrong list,
-  but then a correct answer would be marked wrong, against rule 1. So the true length with commas
-  between its thousands isn't counted. Any other such number is marked as a list.
 - **Are `(+2)` and `(2.0)` "one whole number with only brackets around it"?** I took it that they
   are, since one number in brackets must never earn the period's mark. A calculation, such as
   `(1+1)` or `(4/2)`, is still a length.
@@ -37,8 +34,8 @@
   `1114`. The one repeating term of a root such as √5 isn't marked by itself. The tutor asks for the
   count.
 - A list's numbers are plain digits, of any size. A list with a sign, a comma at its end, two pairs
-  of round brackets, or square ones and no semicolon can't be read, and nor can a list at any other
-  question.
+  of round brackets, square ones and no semicolon, or a comma before its semicolon, as in
+  `[1,000; 2,000]`, can't be read. Nor can a list at any other question.
 - A list has to be exactly one round, from step 1. Two rounds are a slip, and so is a round that
   starts at another step.
 - A wrong list that differs from none of her steps gets the reply that its length would as a slip,

@@ -42,6 +42,7 @@ question stays open:
 | one whole number in brackets as the period, whatever its value | `(2)`, `[2]` | `2` for a length, or `[2; (2)]` for a term |
 | a flip or leftover with a decimal point, unless it's exact | `0.00`, `r/3 - 0.333` | the root and fractions, as in `r/3 - 1/3` |
 | a flip, leftover or convergent with a whole number and then a bracketed fraction anywhere in it, whatever its value | `4(4/11)`, `r/2 - 1(1/2)` | one fraction, as in `48/11` or `r/2 - 3/2`, or a `*` for a product |
+| a wrong list with a comma that has a digit just before it and exactly three just after it, or a length with such a comma | `[500; 1,000]`, `12,352` | `[500; 1000]` or `12352`, or a space after each comma between terms |
 
 It says that things are too large to handle, and stops with exit code 1, at a number of over 18
 digits, a period of over 1,000,000 terms, a convergent whose numerator has over 1,000 digits, or a

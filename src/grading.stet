@@ -384,7 +384,7 @@ fn length_slip(length: big.Integer, expansion: Expansion) -> Slip {
   if rounds.remainder.is_zero() { :period_not_shortest } else { :period_false }
 }
 
-pub type ListVerdict = right | wrong(ListSlip) | may_be_length
+pub type ListVerdict = right | wrong(ListSlip) | may_mark_thousands
 
 pub type ListSlip =
   | term_differs(step: Size, written: big.Integer)
@@ -439,14 +439,13 @@ pub fn judge_list(list: TermList, expansion: Expansion, done: Size) -> ListVerdi
   claim (result is :right) == gives_period(list, expansion)
   claim if result is :wrong(slip) { slip.is_true_of(list, expansion, done) }
 
-  // What may be the true length is never a slip, and every other wrong list is one.
-  claim (result is :wrong(_))
-    == (not gives_period(list, expansion) and list.as_one_number != expansion.period())
+  // A list whose commas may mark thousands is never a slip, and every other wrong list is one.
+  claim (result is :wrong(_)) == (not gives_period(list, expansion) and not list.may_mark_thousands)
 
   length = list.repeating.size
   difference = first_difference(list, expansion)
   if difference is none and length == expansion.period() { return :right }
-  if list.as_one_number == expansion.period() { return :may_be_length }
+  if list.may_mark_thousands { return :may_mark_thousands }
   if difference is some((step, written)) and step <= done {
     return :wrong(:term_differs(step, written))
   }

@@ -197,6 +197,11 @@ pub fn Lesson.respond(edit self, typed: Str) -> Text {
     @score == was.score
   }
 
+  // A list with a comma that may mark thousands never costs it.
+  claim if (any notation.read_list returned some(list) { list.may_mark_thousands }) {
+    @score.slips() == was.score.slips()
+  }
+
   claim @score.shown() == was.score.shown() + if typed == "show" { 1 } else { 0 }
   claim @score.hints() == was.score.hints() + if is_hint { 1 } else { 0 }
 
@@ -278,7 +283,7 @@ fn Lesson.mark_list(edit self, list: TermList) -> Text {
       @score.of(@question).slips += 1
       @current().explain_list(slip, list)
     }
-    :may_be_length => not_counted(wording.ask_for_count)
+    :may_mark_thousands => not_counted(wording.ask_about_commas)
   }
 }
 

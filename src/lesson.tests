@@ -177,12 +177,11 @@ test "numbers with thousands commas are never marked, and without them a wrong l
 }
 
 // This root's period has 12,352 terms.
-test "the true length with a comma after its thousands isn't a slip, though it reads as a list" {
+test "a length with a comma after its thousands isn't counted, whether it's true or false" {
   var lesson = lesson_after(1_000_000_007, ["show", "show", "show", "show"])
-  expect lesson.respond(each("12,352", "(12,352)")) == "{wording.ask_for_count} (Not counted.)"
+  expect lesson.respond(each("12,352", "(12,352)", "12,353")) == about_thousands
   expect lesson.score.period == Tally {}
-  expect lesson.respond(each("12,353", "12, 352"))
-    == "No. Step 1 gave the term 1, but you wrote 12."
+  expect lesson.respond("12, 352") == "No. Step 1 gave the term 1, but you wrote 12."
   expect lesson.respond("12352").starts_with("Right.")
 }
 

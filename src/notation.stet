@@ -30,7 +30,7 @@ pub data Answer {
 pub data TermList {
   first: Integer?,  // This is step 0's term, if she wrote it before a semicolon.
   repeating: List<Integer>,
-  as_one_number: Int? = none,  // 12,352 may also be one number, with a comma after its thousands.
+  may_mark_thousands: Bool = false,  // It has a comma that may be inside a number, as in 1,000.
 }
 
 const digits = ascii_set("0123456789")
@@ -57,23 +57,26 @@ fn respelled(typed: Str) -> Text {
 // none for anything else, including one number by itself.
 pub fn read_list(typed: Str) -> TermList? {
   text = respelled(typed)
+  may_mark_thousands = has_thousands_comma(text)
   if inside(text, "[", "]") is some(form) {
     (first, rest) = form.cut(';')
-    return TermList { first: try read_term(first), repeating: try read_terms(try rest) }
+    repeating = try read_terms(try rest)
+    return TermList { first: try read_term(first), repeating, may_mark_thousands }
   }
 
   repeating = try read_terms(text)
-  if repeating.size < 2 {
-    none
-  } else {
-    TermList { first: none, repeating, as_one_number: read_thousands(text) }
-  }
+  if repeating.size < 2 { none } else { TermList { first: none, repeating, may_mark_thousands } }
 }
 
-fn read_thousands(text: Str) -> Int? {
-  bare = (inside(text, "(", ")") else text).trim()
-  number = try bare.replace(",", "").to_int()
-  if number.with_commas() == bare { number } else { none }
+// Whether any comma has a digit just before it, and exactly three just after it.
+fn has_thousands_comma(text: Str) -> Bool {
+  for at in 1..text.size {
+    if text[at] == ',' and text[at - 1].is_digit() and text.bytes.skip(at + 1, digits) == at + 4 {
+      return true
+    }
+  }
+
+  false
 }
 
 fn read_terms(text: Str) -> List<Integer>? {

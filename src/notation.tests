@@ -448,11 +448,14 @@ test "what's nearly a list isn't read as one" {
   expect read_list(each("[1;]", "[1; ()]", "[; 1,2]", "[1,1; 2]", "[1; 1; 2]")) is none
 }
 
-test "a list may be one number only if its commas mark the thousands" {
-  expect read_list(each("12,352", " ( 12,352 ) "))?.as_one_number == 12_352
-  expect read_list("1,000,000")?.as_one_number == 1_000_000
-  expect read_list(each("1,2", "12, 352", "1235,2", "0,012", "[1; 12,352]")) is some(list)
-    and list.as_one_number is none
+test "a comma may mark thousands just when it has a digit before it and exactly three after it" {
+  expect read_list(each("12,352", " ( 12,352 ) ", "1,000,000", "1235,200", "0,012")) is some(list)
+    and list.may_mark_thousands
+  expect read_list(each("[1; 12,352]", "[1;(2, 1,000)]", "1,2,345,6")) is some(list)
+    and list.may_mark_thousands
+  expect read_list(each("1,2", "12, 352", "12 ,352", "1235,2", "1,23", "1,2345", "[1;352]"))
+      is some(list)
+    and not list.may_mark_thousands
 }
 
 test "a list's terms may be of any size" {
@@ -478,4 +481,5 @@ test "any list is read back, and is never an expression" (
   found = read_list(typed) else panic("this is a list")
   expect found.first == first.map(term => Integer.from_int(term))
   expect found.repeating == terms.map(term => Integer.from_int(term))
+  expect found.may_mark_thousands == (space is none and terms[1..].any(term => 100 <= term <= 999))
 }

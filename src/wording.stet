@@ -253,6 +253,9 @@ pub fn Step.clarify(self, misunderstanding: Misunderstanding) -> Text {
 
 pub const ask_for_count = "Type how many terms repeat, or list them with commas, or Enter to go on."
 
+pub const ask_about_commas =
+  "If a comma marks thousands, leave it out. If not, put a space after it."
+
 pub fn Step.terms_so_far(self) -> Text {
   "So far √{@n} = [{@floor}; {list_terms(@expansion, @number)}, …]"
 }

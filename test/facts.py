@@ -246,6 +246,8 @@ SENTENCES = {
             lambda s: not (s.answer.is_whole() and s.answer > 0),
         "That could be a length or a term. Type a length without brackets. (Not counted.)": lambda s:
             re.fullmatch(r"\(\d+\)|\[\d+]", s.line),
+        "If a comma marks thousands, leave it out. If not, put a space after it. (Not counted.)":
+            lambda s: re.search(r"\d,\d{3}(?!\d)", s.line),
         "If you mean that the term # repeats, tell me how many terms that is. (Not counted.)":
             lambda s, term: term == s.answer and set(s.terms[1:]) == {term},
         "Compare leftovers, not terms. Once a leftover comes back, all that follows repeats.":
@@ -333,7 +335,7 @@ def unfinished_forms(question, answer):
             forms += [f"{top // bottom}({top % bottom}/{bottom})", f"1({top}/{bottom})"]
         return forms
     if question == "period" and answer.is_whole() and answer >= 0:
-        return [f"({answer})", f"[{answer}]"]
+        return [f"({answer})", f"[{answer}]", f"{answer + 1},000"]
     return []
 
 

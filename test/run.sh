@@ -38,6 +38,15 @@ expect_exit 0 $largest
 expect_text "No. That fits the steps you've done"
 expect_text 'No. Step 1 gave the term 1, but you wrote 99999'
 
+# Lines as long aren't counted if they end in a mixed number, a decimal or a thousands comma.
+python3 -c 'print("show", "1(" * 199 + "1+" * 1697 + "1" + ")" * 199 + "+1(1/2)",
+  "r+" * 1998 + "0.5", "show\nshow\nshow", "1," * 1998 + "000", sep="\n")' > in
+expect_exit 0 $largest
+expect_text 'That could be a product or a mixed number.'
+expect_text "That isn't exactly right."
+expect_text 'If a comma marks thousands'
+expect_text 'with 0 slips'
+
 python3 -c 'print("9" * 4000)' > in
 expect_exit 1 $largest
 expect_text 'That line has over 4,000 bytes'
