@@ -233,6 +233,9 @@ pub fn judge(answer: Answer, question: Question, expansion: Expansion, step: Siz
     result is :not_counted(:mixed_number)
   }
 
+  // Nor is one number in brackets marked as a length.
+  claim if question == :period and answer.is_in_brackets { result is :not_counted(:length_or_term) }
+
   match question {
     :flip | :leftover | :convergent if answer.may_be_mixed_number => :not_counted(:mixed_number)
     :flip => judge_flip(answer, expansion, step)
