@@ -38,6 +38,7 @@
   `[1,000; 2,000]`, can't be read. Nor can a list at any other question.
 - A list has to be exactly one round, from step 1. Two rounds are a slip, and so is a round that
   starts at another step.
+- A right list is right even if a comma in it could mark thousands, as in `1,166` for √7055.
 - A wrong list that differs from none of her steps gets the reply that its length would as a slip,
   if she has done that many steps. If it's longer, the reply is always the same, so it doesn't say
   which of her guesses were good.

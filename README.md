@@ -31,11 +31,12 @@ also type `hint` (twice for more), `show`, `help` or `quit`.
 Give the period as its length, or as the terms that repeat, in order from step 1. For √7, `4`,
 `1,1,1,4`, `(1, 1, 1, 4)`, `[2; 1, 1, 1, 4]` and `[2; (1, 1, 1, 4)]` all earn the same mark, at any
 step from step 1 on. If just one term repeats, use the last two forms, as in `[2; 4]` for √5. A
-wrong list is a slip, and if it differs from a step that you've done, the tutor names the first. A
-list that trails off in dots isn't counted. If the terms won't fit on a line, give their length.
+wrong list is a slip, except as below, and if it differs from a step that you've done, the tutor
+names the first. A list that trails off in dots isn't counted. If the terms won't fit on a line,
+give their length.
 
-An answer that may be rounded, or could mean two things, neither earns nor costs a mark, and the
-question stays open:
+The answers below may be rounded, or could mean two things. They neither earn nor cost a mark, and
+the question stays open.
 
 | What isn't counted | Such as | Type instead |
 |-|-|-|
@@ -79,9 +80,8 @@ you type, and putting each decision into words, are only tested.
   No other length works, even from a later start. The period is also where a leftover first comes
   back.
 - **A list of terms** is right just when it's one round of the true terms from step 1, with the true
-  term before any semicolon. Any other list is a slip, unless it could be the true length with
-  thousands commas, such as `12,352`. If a wrong list differs from steps that you've done, the tutor
-  picks the first of them.
+  term before any semicolon. Any other list is a slip just when none of its commas may mark
+  thousands. If that list differs from steps that you've done, the tutor picks the first of them.
 - **A wrong list gives away no term that you haven't reached.** Part of this is proved: if a wrong
   list runs past your steps, what it guesses there doesn't change which slip the tutor picks, and
   the reply looks up no later step. That its words give nothing else away is only tested.
@@ -90,14 +90,16 @@ you type, and putting each decision into words, are only tested.
   rational or a rational multiple of yours. Placing a decimal point is only tested.
 - **Marks.** An answer earns one mark just when it's the true flip, term, leftover, convergent or
   period, and a flip or a convergent is finished. The period earns that mark as a length or a list.
+  But two forms never earn or cost a mark: one whole number in brackets as the period, and a flip,
+  leftover or convergent that may have a mixed number in it. Noticing those forms, a decimal point
+  or a thousands comma is only tested.
 - **What costs a mark.** An answer with the true value is never a slip, finished or not. Nor is a
-  command, or a line that can't be read. Any other answer is a slip, except that these may go
-  uncounted:
+  command, a line that can't be read, or a flip or leftover with a decimal point. Any other answer
+  is a slip, except for those two forms and lists with thousands commas. These may go uncounted too:
   - for a flip, a rational number
   - for a leftover, a fraction, or the leftover flipped
-  - for a convergent, a decimal, or what may be a mixed number
-  - for the period, a number that can't be a length, the one repeating term of a root such as √5,
-    or the true length with thousands commas.
+  - for a convergent, a decimal
+  - for the period, a number that can't be a length, or the one repeating term of a root such as √5.
 - **The score.** Each mark, slip, `hint` and `show` is counted once, under the kind of question that
   was open. The grade's totals add up those counts.
 - **The order.** The questions come in order from step 0, and each but the period is answered or
@@ -127,7 +129,8 @@ that overflowed would stop the program too, and never give a wrong answer.
   `[x]` or `0.(3)`, has to be read as it's meant or else refused. Generated lists of terms are
   read back too.
 - **Whether an answer is finished.** The same formulas are checked for a root in a divisor, for a
-  decimal point, for being one fraction and for looking like a mixed number.
+  decimal point, for being one fraction and for a mixed number anywhere in them. Numbers in brackets
+  and lists with thousands commas are generated too, and typed into lessons.
 - That the lesson is on the number and in the mode that you picked, and that a line reaches it
   whole. test/terminal.py pastes answers on each side of the limit at a real terminal.
 - **All that's printed,** including the hints, the grade's percentage, and that numbers are in
