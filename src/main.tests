@@ -32,6 +32,11 @@ test "what's too large to handle stops the tutor, and it says so" with scenarios
       stderr: "roots: That number has over 18 digits, which is too large to handle, so I'm stopping.\n",
     }
 
+    expect run_command("1000000000211") == CommandResult {
+      exit_code: 1,
+      stderr: "roots: That root's period has over 1,000,000 terms, which is too large to handle, so I'm stopping.\n",
+    }
+
     long_period = run_command("999999999999999989")
     expect long_period.exit_code == 1 and long_period.stderr.contains("too large to handle")
 
