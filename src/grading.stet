@@ -18,7 +18,7 @@ pub table Question | label: Str {
   period           | "period"
 }
 
-pub type Verdict = right | wrong(Slip) | not_counted(Misunderstanding)
+pub type Verdict = right | wrong(Slip) | not_counted(Uncounted)
 
 pub type Slip =
   | not_flipped
@@ -47,18 +47,18 @@ pub type Slip =
   | period_not_shortest
   | period_false
 
-// An answer that may be sound, but isn't what was asked for.
-pub type Misunderstanding =
-  | root_in_divisor
-  | approximated
-  | rounded  // It keeps the root, but has a decimal point and isn't exact.
-  | already_flipped
-  | decimal
-  | mixed_number
-  | not_one_fraction
-  | length_or_term
-  | not_a_count
-  | term_for_length
+// Why an answer neither earns nor costs a mark.
+pub type Uncounted =
+  | mixed_number          // 4(4/11) may be a sum or a product.
+  | length_or_term        // (2) may be the period's length, or the term that repeats.
+  | root_in_divisor       // It equals the flip, but is unfinished.
+  | not_one_fraction      // It equals the convergent, but is unfinished.
+  | rounded_without_root  // A flip or leftover is a decimal or a plain fraction, as in 0.549.
+  | rounded_with_root     // A flip or leftover keeps the root, but is inexact, as in r/3 - 0.333.
+  | decimal_convergent    // A convergent has a decimal point, whether or not it's exact.
+  | already_flipped       // It's 1 over the leftover.
+  | not_a_count           // It can't be the period's length.
+  | term_for_length       // It's the one term that repeats.
 
 // Whether an answer has the right value.
 pub spec fn is_correct(answer: Surd, question: Question, expansion: Expansion, step: Int) -> Bool {
@@ -96,7 +96,7 @@ pub spec fn is_finished(answer: Answer, question: Question) -> Bool {
     :leftover => not answer.may_be_mixed_number
     :convergent =>
       answer.is_one_fraction and not answer.has_decimal_point and not answer.may_be_mixed_number
-    :period => not answer.is_in_brackets
+    :period => not answer.is_one_number_in_brackets
   }
 }
 
@@ -166,8 +166,8 @@ pub spec fn Slip.question(self) -> Question {
   }
 }
 
-// Whether an answer is one of the few kinds that NOTES.md lets off.
-pub spec fn Misunderstanding.is_true_of(
+// Whether an answer is one of the few kinds that README.md lets off.
+pub spec fn Uncounted.is_true_of(
   self,
   answer: Answer,
   question: Question,
@@ -180,21 +180,21 @@ pub spec fn Misunderstanding.is_true_of(
     :root_in_divisor => question == :flip
       and answer.has_root_in_divisor
       and is_correct(answer.value, question, expansion, step)
-    :approximated => value.roots == 0
+    :rounded_without_root => value.roots == 0
       and question is :flip | :leftover
       and (question == :flip or answer.has_decimal_point or not value.is_whole())
-    :rounded => value.roots != 0
+    :rounded_with_root => value.roots != 0
       and question is :flip | :leftover
       and answer.has_decimal_point
       and not is_correct(answer.value, question, expansion, step)
     :already_flipped => question == :leftover
       and value.equals(Value { whole: next.offset, roots: 1, denominator: next.denominator })
-    :decimal => question == :convergent and answer.has_decimal_point
+    :decimal_convergent => question == :convergent and answer.has_decimal_point
     :mixed_number => question is :flip | :leftover | :convergent and answer.may_be_mixed_number
     :not_one_fraction => question == :convergent
       and not answer.is_one_fraction
       and is_correct(answer.value, question, expansion, step)
-    :length_or_term => question == :period and answer.is_in_brackets
+    :length_or_term => question == :period and answer.is_one_number_in_brackets
     :not_a_count => question == :period and not (value.is_whole() and value.integer() >= 1)
     :term_for_length => question == :period
       and expansion.period() == 1
@@ -234,7 +234,9 @@ pub fn judge(answer: Answer, question: Question, expansion: Expansion, step: Siz
   }
 
   // Nor is one number in brackets marked as a length.
-  claim if question == :period and answer.is_in_brackets { result is :not_counted(:length_or_term) }
+  claim if question == :period and answer.is_one_number_in_brackets {
+    result is :not_counted(:length_or_term)
+  }
 
   match question {
     :flip | :leftover | :convergent if answer.may_be_mixed_number => :not_counted(:mixed_number)
@@ -251,7 +253,7 @@ fn judge_flip(answer: Answer, expansion: Expansion, step: Size) -> Verdict {
   claim is_correct(answer.value, :flip, expansion, step)
     == (result is :right | :not_counted(:root_in_divisor))
   claim result.is_true_of(answer, :flip, expansion, step)
-  claim if answer.value.is_rational() { result is :not_counted(:approximated) }
+  claim if answer.value.is_rational() { result is :not_counted(:rounded_without_root) }
   claim if answer.has_decimal_point { result is not :wrong(_) }
 
   x = expansion.quotient(step)
@@ -259,8 +261,8 @@ fn judge_flip(answer: Answer, expansion: Expansion, step: Size) -> Verdict {
     return if answer.has_root_in_divisor { :not_counted(:root_in_divisor) } else { :right }
   }
 
-  if answer.value.is_rational() { return :not_counted(:approximated) }
-  if answer.has_decimal_point { return :not_counted(:rounded) }
+  if answer.value.is_rational() { return :not_counted(:rounded_without_root) }
+  if answer.has_decimal_point { return :not_counted(:rounded_with_root) }
   :wrong(flip_slip(answer.value, x.offset, x.denominator, expansion.quotient(step - 1).denominator))
 }
 
@@ -303,10 +305,10 @@ fn judge_leftover(answer: Answer, expansion: Expansion, step: Size) -> Verdict {
   next = expansion.quotient(step + 1)
   if answer.value.equals(next.offset, 1, next.denominator) { return :not_counted(:already_flipped) }
   if answer.value.is_rational() and (answer.has_decimal_point or answer.value.to_whole() is none) {
-    return :not_counted(:approximated)
+    return :not_counted(:rounded_without_root)
   }
 
-  if answer.has_decimal_point { return :not_counted(:rounded) }
+  if answer.has_decimal_point { return :not_counted(:rounded_with_root) }
   :wrong(leftover_slip(answer.value, x.offset, x.denominator, term))
 }
 
@@ -335,13 +337,13 @@ fn has_numerator(answer: Surd, offset: Int) -> Bool {
 
 fn judge_convergent(answer: Answer, expansion: Expansion, step: Size) -> Verdict {
   proved require step >= 1 and not answer.may_be_mixed_number
-  claim (result is :not_counted(:decimal)) == answer.has_decimal_point
+  claim (result is :not_counted(:decimal_convergent)) == answer.has_decimal_point
   claim answer.has_decimal_point
     or is_correct(answer.value, :convergent, expansion, step)
       == (result is :right | :not_counted(:not_one_fraction))
   claim result.is_true_of(answer, :convergent, expansion, step)
 
-  if answer.has_decimal_point { return :not_counted(:decimal) }
+  if answer.has_decimal_point { return :not_counted(:decimal_convergent) }
   pair = Pair.before(expansion, step)
   due = pair.next(expansion.term(step))
   if answer.value.is_ratio(due.top, due.bottom) {
@@ -357,14 +359,14 @@ fn judge_convergent(answer: Answer, expansion: Expansion, step: Size) -> Verdict
 
 // The verdict is the same at every step, so a student who sees the period early is right too.
 fn judge_period(answer: Answer, expansion: Expansion) -> Verdict {
-  claim (result is :not_counted(:length_or_term)) == answer.is_in_brackets
+  claim (result is :not_counted(:length_or_term)) == answer.is_one_number_in_brackets
   claim every step: Int {
     (result is :right) == earns_mark(answer, :period, expansion, step)
       and result.is_true_of(answer, :period, expansion, step)
   }
 
   // The tutor writes the terms that repeat in brackets, so (2) may mean that the term 2 does.
-  if answer.is_in_brackets { return :not_counted(:length_or_term) }
+  if answer.is_one_number_in_brackets { return :not_counted(:length_or_term) }
   if answer.value.equals(expansion.period(), 0, 1) { return :right }
   length = answer.value.to_whole() else return :not_counted(:not_a_count)
   if length.compare(big.Integer.from_int(0)) <= 0 { return :not_counted(:not_a_count) }

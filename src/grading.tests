@@ -11,7 +11,8 @@ test "a flip is right in any terms, once no divisor has a root in it" {
     == :right
   expect verdict(19, 2, :flip, each("3/(r-2)", "(r+2)/√25", "3(r+2)/((r-2)(r+2))"))
     == :not_counted(:root_in_divisor)
-  expect verdict(19, 2, :flip, each("1", "1.2718", "14/11", "r/r")) == :not_counted(:approximated)
+  expect verdict(19, 2, :flip, each("1", "1.2718", "14/11", "r/r"))
+    == :not_counted(:rounded_without_root)
 }
 
 test "each slip in a flip is told apart, however it's written" {
@@ -56,7 +57,7 @@ test "the denominator isn't blamed when the numerator is wrong" {
 }
 
 test "a decimal or a flipped leftover is neither right nor wrong" {
-  expect verdict(7, 0, :leftover, "0.6457513110645906") == :not_counted(:approximated)
+  expect verdict(7, 0, :leftover, "0.6457513110645906") == :not_counted(:rounded_without_root)
   expect verdict(7, 0, :leftover, each("(r+2)/3", "1/(r-2)")) == :not_counted(:already_flipped)
   expect verdict(2, 0, :leftover, "r+1") == :not_counted(:already_flipped)
 }
@@ -70,9 +71,9 @@ test "with a decimal point, a flip or leftover is right if it's exact, and is ne
 
   question: Question = each(:flip, :leftover)
   expect verdict(19, 3, question, each("0.00", "1.0", "1.", "r/r + .0"))
-    == :not_counted(:approximated)
+    == :not_counted(:rounded_without_root)
   expect verdict(19, 3, question, each("r/2 - 1.49", "0.333r", "r - 3.0/2", "1.0/r"))
-    == :not_counted(:rounded)
+    == :not_counted(:rounded_with_root)
 }
 
 // The student here knows nothing of the recurrence. She only subtracts and flips.
@@ -89,7 +90,7 @@ test "a leftover is right in any terms, and wrong if it's off by a hair" (n: u16
     expect judge(almost, :leftover, expansion, step) is :wrong(_)
 
     rounded = notation.read("{leftover} + 0.000000000000000000000000000001", n)
-    expect judge(rounded, :leftover, expansion, step) == :not_counted(:rounded)
+    expect judge(rounded, :leftover, expansion, step) == :not_counted(:rounded_with_root)
     x = "1/{leftover}"
   }
 }
@@ -101,7 +102,7 @@ test "a convergent is right in any terms, once it's one fraction" {
   expect verdict(19, 3, :convergent, each("4 + 4/11", "4+1/(2+1/(1+1/3))", "48r/(11r)"))
     == :not_counted(:not_one_fraction)
   expect verdict(19, 3, :convergent, each("4.36", "48.0/11", "11./48", "0.5r"))
-    == :not_counted(:decimal)
+    == :not_counted(:decimal_convergent)
 }
 
 // As mixed numbers and as products, these are right and wrong, wrong and right, and both wrong.

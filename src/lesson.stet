@@ -193,7 +193,8 @@ pub fn Lesson.respond(edit self, typed: Str) -> Text {
   }
 
   // One number in brackets neither earns nor costs the period's mark.
-  claim if was.question == :period and (any notation.read returned x { x.is_in_brackets }) {
+  claim if was.question == :period
+      and (any notation.read returned x { x.is_one_number_in_brackets }) {
     @score == was.score
   }
 
@@ -272,7 +273,7 @@ fn Lesson.mark(edit self, answer: Answer) -> Text {
       @score.of(@question).slips += 1
       @current().explain(slip, answer.value)
     }
-    :not_counted(misunderstanding) => not_counted(@current().clarify(misunderstanding))
+    :not_counted(reason) => not_counted(@current().why_uncounted(reason))
   }
 }
 

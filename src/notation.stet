@@ -23,7 +23,8 @@ pub data Answer {
   has_decimal_point: Bool,
   is_one_fraction: Bool,      // It's a whole number, or one over another.
   may_be_mixed_number: Bool,  // It has a whole number and then a bracketed fraction, as in 4(4/11).
-  is_in_brackets: Bool,       // It's one whole number with only brackets around it, as in (2).
+  // It's one whole number with only brackets around it, as in (2).
+  is_one_number_in_brackets: Bool,
 }
 
 // The period, given as its terms.
@@ -103,7 +104,7 @@ pub fn read(typed: Str, n: Int) -> Answer {
     has_decimal_point: text.contains("."),
     is_one_fraction: is_one_fraction(text),
     may_be_mixed_number: parser.may_be_mixed_number,
-    is_in_brackets: value.to_whole() is not none and is_one_number_in_brackets(text),
+    is_one_number_in_brackets: value.to_whole() is not none and is_one_number_in_brackets(text),
   }
 }
 

@@ -123,11 +123,14 @@ test "a mixed number may be anywhere but just after a root sign" {
 }
 
 test "a number is in brackets only if it's whole, and there's nothing else around it" {
-  expect read(each("(2)", "[2]", " ( [ 12 ] ) ", "((0))", "(+2)", "(2.0)"), 7).is_in_brackets
+  expect read(
+    each("(2)", "[2]", " ( [ 12 ] ) ", "((0))", "(+2)", "(2.0)"),
+    7,
+  ).is_one_number_in_brackets
   expect not read(
     each("2", " 2 ", "(2.5)", "(-2)", "(r)", "(√4)", "(1+1)", "(4/2)", "(1)(2)"),
     7,
-  ).is_in_brackets
+  ).is_one_number_in_brackets
 }
 
 test "what the tutor writes, it reads back" (whole: Int, roots: Int, denominator: Int) {

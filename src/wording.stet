@@ -5,7 +5,7 @@ import ./expansion {
   Expansion, first_leftover_returns, multiples_repeat, repeats_every, true_leftover, true_quotient,
   true_term,
 }
-import ./grading { ListSlip, Misunderstanding, Slip, is_correct }
+import ./grading { ListSlip, Uncounted, Slip, is_correct }
 import ./isqrt
 import ./notation { TermList, Unreadable }
 import ./recurrence { Quotient, is_below_root }
@@ -236,13 +236,14 @@ fn Step.reason(self, whole: Integer) -> Text {
   if @number == 0 { "as {squared}" } else { "as √{@n} {order} {bound} ({squared})" }
 }
 
-pub fn Step.clarify(self, misunderstanding: Misunderstanding) -> Text {
-  match misunderstanding {
+pub fn Step.why_uncounted(self, reason: Uncounted) -> Text {
+  match reason {
     :root_in_divisor => "That's equal, but a root is still in a denominator."
-    :approximated => "No decimal or plain fraction is exact here. Keep √{@n} in your answer."
-    :rounded => "That isn't exactly right. Write it without decimals."
+    :rounded_without_root =>
+      "No decimal or plain fraction is exact here. Keep √{@n} in your answer."
+    :rounded_with_root => "That isn't exactly right. Write it without decimals."
     :already_flipped => "That's the leftover flipped. First give me {@quotient()} - {@term} itself."
-    :decimal => "Decimals aren't marked here. Write one fraction."
+    :decimal_convergent => "Decimals aren't marked here. Write one fraction."
     :mixed_number => "That could be a product or a mixed number. Write one fraction."
     :not_one_fraction => "That's equal. Now write it as one fraction."
     :length_or_term => "That could be a length or a term. Type a length without brackets."
