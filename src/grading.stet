@@ -88,15 +88,21 @@ pub proof fn flip_is_reciprocal(answer: Surd, expansion: Expansion, step: Int) {
   surd.reciprocal_is_unique(answer.value(), expansion.root.n, x.offset, x.denominator, last.1)
 }
 
-// Whether an answer is written in the way that its question asks.
+// Whether no working is left to do: a flip's root is cleared, and a convergent is one fraction.
 pub spec fn is_finished(answer: Answer, question: Question) -> Bool {
   match question {
-    :flip => not answer.has_root_in_divisor and not answer.may_be_mixed_number
-    :term => true
-    :leftover => not answer.may_be_mixed_number
-    :convergent =>
-      answer.is_one_fraction and not answer.has_decimal_point and not answer.may_be_mixed_number
-    :period => not answer.is_one_number_in_brackets
+    :flip => not answer.has_root_in_divisor
+    :convergent => answer.is_one_fraction and not answer.has_decimal_point
+    :term | :leftover | :period => true
+  }
+}
+
+// Whether an answer could mean something other than the value that was read.
+pub spec fn has_two_readings(answer: Answer, question: Question) -> Bool {
+  match question {
+    :flip | :leftover | :convergent => answer.may_be_mixed_number
+    :term => false
+    :period => answer.is_one_number_in_brackets
   }
 }
 
@@ -106,7 +112,9 @@ pub spec fn earns_mark(
   expansion: Expansion,
   step: Int,
 ) -> Bool {
-  is_correct(answer.value, question, expansion, step) and is_finished(answer, question)
+  is_correct(answer.value, question, expansion, step)
+    and is_finished(answer, question)
+    and not has_two_readings(answer, question)
 }
 
 // Whether what the tutor says of this slip is a fact.
@@ -202,6 +210,7 @@ pub spec fn Uncounted.is_true_of(
   }
 }
 
+// Whether a verdict is a fact about the answer as it was read.
 pub spec fn Verdict.is_true_of(
   self,
   answer: Answer,
@@ -210,7 +219,7 @@ pub spec fn Verdict.is_true_of(
   step: Int,
 ) -> Bool {
   match self {
-    :right => earns_mark(answer, question, expansion, step)
+    :right => is_correct(answer.value, question, expansion, step) and is_finished(answer, question)
     :wrong(slip) =>
       slip.question() == question and slip.is_true_of(answer.value.value(), expansion, step)
     :not_counted(reason) => reason.is_true_of(answer, question, expansion, step)
@@ -238,8 +247,8 @@ pub fn judge(answer: Answer, question: Question, expansion: Expansion, step: Siz
     result is :not_counted(:length_or_term)
   }
 
+  if ambiguity(answer, question) is some(reason) { return :not_counted(reason) }
   match question {
-    :flip | :leftover | :convergent if answer.may_be_mixed_number => :not_counted(:mixed_number)
     :flip => judge_flip(answer, expansion, step)
     :term => judge_term(answer, expansion, step)
     :leftover => judge_leftover(answer, expansion, step)
@@ -248,8 +257,18 @@ pub fn judge(answer: Answer, question: Question, expansion: Expansion, step: Siz
   }
 }
 
+// Returns why an answer can't be judged by its value, if it could mean two things.
+fn ambiguity(answer: Answer, question: Question) -> Uncounted? {
+  match question {
+    :flip | :leftover | :convergent if answer.may_be_mixed_number => :mixed_number
+    // The tutor writes the terms that repeat in brackets, so (2) may mean that the term 2 does.
+    :period if answer.is_one_number_in_brackets => :length_or_term
+    else => none
+  }
+}
+
 fn judge_flip(answer: Answer, expansion: Expansion, step: Size) -> Verdict {
-  proved require step >= 1 and not answer.may_be_mixed_number
+  proved require step >= 1
   claim is_correct(answer.value, :flip, expansion, step)
     == (result is :right | :not_counted(:root_in_divisor))
   claim result.is_true_of(answer, :flip, expansion, step)
@@ -292,7 +311,6 @@ fn judge_term(answer: Answer, expansion: Expansion, step: Size) -> Verdict {
 }
 
 fn judge_leftover(answer: Answer, expansion: Expansion, step: Size) -> Verdict {
-  proved require not answer.may_be_mixed_number
   claim result is :right or not is_correct(answer.value, :leftover, expansion, step)
   claim result.is_true_of(answer, :leftover, expansion, step)
   claim if answer.has_decimal_point { result is not :wrong(_) }
@@ -336,7 +354,7 @@ fn has_numerator(answer: Surd, offset: Int) -> Bool {
 }
 
 fn judge_convergent(answer: Answer, expansion: Expansion, step: Size) -> Verdict {
-  proved require step >= 1 and not answer.may_be_mixed_number
+  proved require step >= 1
   claim (result is :not_counted(:decimal_convergent)) == answer.has_decimal_point
   claim answer.has_decimal_point
     or is_correct(answer.value, :convergent, expansion, step)
@@ -359,14 +377,11 @@ fn judge_convergent(answer: Answer, expansion: Expansion, step: Size) -> Verdict
 
 // The verdict is the same at every step, so a student who sees the period early is right too.
 fn judge_period(answer: Answer, expansion: Expansion) -> Verdict {
-  claim (result is :not_counted(:length_or_term)) == answer.is_one_number_in_brackets
   claim every step: Int {
-    (result is :right) == earns_mark(answer, :period, expansion, step)
+    (result is :right) == is_correct(answer.value, :period, expansion, step)
       and result.is_true_of(answer, :period, expansion, step)
   }
 
-  // The tutor writes the terms that repeat in brackets, so (2) may mean that the term 2 does.
-  if answer.is_one_number_in_brackets { return :not_counted(:length_or_term) }
   if answer.value.equals(expansion.period(), 0, 1) { return :right }
   length = answer.value.to_whole() else return :not_counted(:not_a_count)
   if length.compare(big.Integer.from_int(0)) <= 0 { return :not_counted(:not_a_count) }
