@@ -5,7 +5,7 @@ import ./convergents { Pair, fraction }
 import ./expansion {
   Expansion, multiples_repeat, repeats_every, true_leftover, true_quotient, true_term,
 }
-import ./notation { Answer, TermList }
+import ./notation { Answer }
 import ./recurrence { compare_with_term, is_below_root }
 import ./surd { Surd, Value }
 
@@ -18,7 +18,8 @@ pub table Question | label: Str {
   period           | "period"
 }
 
-pub type Verdict = right | wrong(Slip) | not_counted(Uncounted)
+// S says where an answer went wrong, which differs between a number and a list of terms.
+pub type Verdict<S> = right | wrong(S) | not_counted(Uncounted)
 
 pub type Slip =
   | not_flipped
@@ -51,6 +52,7 @@ pub type Slip =
 pub type Uncounted =
   | mixed_number          // 4(4/11) may be a sum or a product.
   | length_or_term        // (2) may be the period's length, or the term that repeats.
+  | thousands_comma       // 1,000 may be one term or two.
   | root_in_divisor       // It equals the flip, but is unfinished.
   | not_one_fraction      // It equals the convergent, but is unfinished.
   | rounded_without_root  // A flip or leftover is a decimal or a plain fraction, as in 0.549.
@@ -203,6 +205,7 @@ pub spec fn Uncounted.is_true_of(
       and not answer.is_one_fraction
       and is_correct(answer.value, question, expansion, step)
     :length_or_term => question == :period and answer.is_one_number_in_brackets
+    :thousands_comma => false  // Only a list has commas.
     :not_a_count => question == :period and not (value.is_whole() and value.integer() >= 1)
     :term_for_length => question == :period
       and expansion.period() == 1
@@ -211,14 +214,14 @@ pub spec fn Uncounted.is_true_of(
 }
 
 // Whether a verdict is a fact about the answer as it was read.
-pub spec fn Verdict.is_true_of(
-  self,
+pub spec fn is_true_verdict(
+  verdict: Verdict<Slip>,
   answer: Answer,
   question: Question,
   expansion: Expansion,
   step: Int,
 ) -> Bool {
-  match self {
+  match verdict {
     :right => is_correct(answer.value, question, expansion, step) and is_finished(answer, question)
     :wrong(slip) =>
       slip.question() == question and slip.is_true_of(answer.value.value(), expansion, step)
@@ -226,10 +229,15 @@ pub spec fn Verdict.is_true_of(
   }
 }
 
-pub fn judge(answer: Answer, question: Question, expansion: Expansion, step: Size) -> Verdict {
+pub fn judge(
+  answer: Answer,
+  question: Question,
+  expansion: Expansion,
+  step: Size,
+) -> Verdict<Slip> {
   proved require question is not :flip | :convergent or step >= 1
   claim (result is :right) == earns_mark(answer, question, expansion, step)
-  claim result.is_true_of(answer, question, expansion, step)
+  claim is_true_verdict(result, answer, question, expansion, step)
 
   // An answer with the right value is never a slip, however it's written.
   claim if is_correct(answer.value, question, expansion, step) { result is not :wrong(_) }
@@ -267,11 +275,11 @@ fn ambiguity(answer: Answer, question: Question) -> Uncounted? {
   }
 }
 
-fn judge_flip(answer: Answer, expansion: Expansion, step: Size) -> Verdict {
+fn judge_flip(answer: Answer, expansion: Expansion, step: Size) -> Verdict<Slip> {
   proved require step >= 1
   claim is_correct(answer.value, :flip, expansion, step)
     == (result is :right | :not_counted(:root_in_divisor))
-  claim result.is_true_of(answer, :flip, expansion, step)
+  claim is_true_verdict(result, answer, :flip, expansion, step)
   claim if answer.value.is_rational() { result is :not_counted(:rounded_without_root) }
   claim if answer.has_decimal_point { result is not :wrong(_) }
 
@@ -295,9 +303,9 @@ fn flip_slip(answer: Surd, offset: Int, denominator: Int, top: Int) -> Slip {
   :wrong_flip
 }
 
-fn judge_term(answer: Answer, expansion: Expansion, step: Size) -> Verdict {
+fn judge_term(answer: Answer, expansion: Expansion, step: Size) -> Verdict<Slip> {
   claim result is :right or not is_correct(answer.value, :term, expansion, step)
-  claim result.is_true_of(answer, :term, expansion, step)
+  claim is_true_verdict(result, answer, :term, expansion, step)
 
   term = expansion.term(step)
   if answer.value.equals(term, 0, 1) { return :right }
@@ -310,9 +318,9 @@ fn judge_term(answer: Answer, expansion: Expansion, step: Size) -> Verdict {
   )
 }
 
-fn judge_leftover(answer: Answer, expansion: Expansion, step: Size) -> Verdict {
+fn judge_leftover(answer: Answer, expansion: Expansion, step: Size) -> Verdict<Slip> {
   claim result is :right or not is_correct(answer.value, :leftover, expansion, step)
-  claim result.is_true_of(answer, :leftover, expansion, step)
+  claim is_true_verdict(result, answer, :leftover, expansion, step)
   claim if answer.has_decimal_point { result is not :wrong(_) }
 
   x = expansion.quotient(step)
@@ -353,13 +361,13 @@ fn has_numerator(answer: Surd, offset: Int) -> Bool {
     and answer.whole.compare(answer.roots.mul_int(offset)) == 0
 }
 
-fn judge_convergent(answer: Answer, expansion: Expansion, step: Size) -> Verdict {
+fn judge_convergent(answer: Answer, expansion: Expansion, step: Size) -> Verdict<Slip> {
   proved require step >= 1
   claim (result is :not_counted(:decimal_convergent)) == answer.has_decimal_point
   claim answer.has_decimal_point
     or is_correct(answer.value, :convergent, expansion, step)
       == (result is :right | :not_counted(:not_one_fraction))
-  claim result.is_true_of(answer, :convergent, expansion, step)
+  claim is_true_verdict(result, answer, :convergent, expansion, step)
 
   if answer.has_decimal_point { return :not_counted(:decimal_convergent) }
   pair = Pair.before(expansion, step)
@@ -376,10 +384,10 @@ fn judge_convergent(answer: Answer, expansion: Expansion, step: Size) -> Verdict
 }
 
 // The verdict is the same at every step, so a student who sees the period early is right too.
-fn judge_period(answer: Answer, expansion: Expansion) -> Verdict {
+fn judge_period(answer: Answer, expansion: Expansion) -> Verdict<Slip> {
   claim every step: Int {
     (result is :right) == is_correct(answer.value, :period, expansion, step)
-      and result.is_true_of(answer, :period, expansion, step)
+      and is_true_verdict(result, answer, :period, expansion, step)
   }
 
   if answer.value.equals(expansion.period(), 0, 1) { return :right }
@@ -395,104 +403,11 @@ fn judge_period(answer: Answer, expansion: Expansion) -> Verdict {
 }
 
 // Finds the slip in a length that isn't the period.
-fn length_slip(length: big.Integer, expansion: Expansion) -> Slip {
+pub fn length_slip(length: big.Integer, expansion: Expansion) -> Slip {
   proved require length.value() >= 1
 
   period = big.Integer.from_int(expansion.period())
   rounds = length.div_rem_floor(period) else panic("a period has at least one term")
   proof multiples_repeat(expansion, length.value())
   if rounds.remainder.is_zero() { :period_not_shortest } else { :period_false }
-}
-
-pub type ListVerdict = right | wrong(ListSlip) | may_mark_thousands
-
-pub type ListSlip =
-  | term_differs(step: Size, written: big.Integer)
-  | wrong_length(Slip)  // Each term in it is from a step that she has done, and is right.
-  | past_her_steps      // It's right as far as she has got, and it goes on from there.
-
-// Whether a list has a term for this step, and it isn't the true one.
-spec fn differs_at(list: TermList, expansion: Expansion, step: Int) -> Bool {
-  term = true_term(expansion.root, step)
-  if step == 0 { return list.first is some(first) and first.value() != term }
-  1 <= step <= list.repeating.size and list.repeating[step - 1].value() != term
-}
-
-// Whether a list is one round of the part that repeats, from step 1.
-pub spec fn gives_period(list: TermList, expansion: Expansion) -> Bool {
-  list.repeating.size == expansion.period()
-    and (list.first is none
-      or (list.first is some(first) and first.value() == expansion.root.floor))
-    and every at, term in list.repeating { term.value() == true_term(expansion.root, at + 1) }
-}
-
-// **A list that's right gives every term,** if it's repeated forever.
-pub proof fn list_gives_every_term(list: TermList, expansion: Expansion, step: Int) {
-  size = list.repeating.size
-
-  require gives_period(list, expansion), step >= 1
-
-  claim list.repeating[(step - 1) % size].value() == true_term(expansion.root, step)
-
-  multiples_repeat(expansion, max((step - 1) / size * size, 1))
-}
-
-// Whether what the tutor says of this slip is a fact, about the steps that she has done.
-pub spec fn ListSlip.is_true_of(self, list: TermList, expansion: Expansion, done: Int) -> Bool {
-  fits_her_steps = every step in 0..=done { not differs_at(list, expansion, step) }
-  match self {
-    :term_differs(step, written) => step <= done
-      and differs_at(list, expansion, step)
-      and (if step == 0 { list.first == written } else { list.repeating[step - 1] == written })
-      and every earlier in 0..step { not differs_at(list, expansion, earlier) }
-    :wrong_length(slip) => fits_her_steps
-      and list.repeating.size <= done
-      and slip.question() == :period
-      and slip.is_true_of(Value.of_integer(list.repeating.size), expansion, done)
-    :past_her_steps => fits_her_steps and list.repeating.size > done
-  }
-}
-
-// Judges a list of terms as the period, once the steps up to `done` are done.
-pub fn judge_list(list: TermList, expansion: Expansion, done: Size) -> ListVerdict {
-  require not list.repeating.is_empty()
-  claim (result is :right) == gives_period(list, expansion)
-  claim if result is :wrong(slip) { slip.is_true_of(list, expansion, done) }
-
-  // A list whose commas may mark thousands is never a slip, and every other wrong list is one.
-  claim (result is :wrong(_)) == (not gives_period(list, expansion) and not list.may_mark_thousands)
-
-  length = list.repeating.size
-  difference = first_difference(list, expansion)
-  if difference is none and length == expansion.period() { return :right }
-  if list.may_mark_thousands { return :may_mark_thousands }
-  if difference is some((step, written)) and step <= done {
-    return :wrong(:term_differs(step, written))
-  }
-
-  // To say any more would tell her something about the terms that she hasn't reached.
-  if length > done { return :wrong(:past_her_steps) }
-  :wrong(:wrong_length(length_slip(big.Integer.from_int(length), expansion)))
-}
-
-// **A slip gives away no term that she hasn't reached.** Two wrong lists that agree as far as she
-// has got have the same slip, whatever they guess after that and however long they go on.
-pub proof fn guesses_are_not_revealed(a: TermList, b: TermList, expansion: Expansion, done: Size) {
-  require a.repeating.size > done, b.repeating.size > done, a.first == b.first
-  require every at in 0..done { a.repeating[at] == b.repeating[at] }
-
-  claim if judge_list(a, expansion, done) is :wrong(x)
-      and judge_list(b, expansion, done) is :wrong(y) {
-    x == y
-  }
-}
-
-// Returns the first step whose term the list gets wrong, and what it has there.
-fn first_difference(list: TermList, expansion: Expansion) -> (Size, big.Integer)? {
-  if list.first is some(first) and first.to_int() != expansion.term(0) { return (0, first) }
-  for at, written in list.repeating {
-    if written.to_int() != expansion.term(at + 1) { return (at + 1, written) }
-  }
-
-  none
 }

@@ -1,8 +1,9 @@
 // A lesson on one number: which question is open, and the score so far.
 import ./convergents
 import ./expansion { Expansion }
-import ./grading { Question, earns_mark, gives_period, is_correct }
+import ./grading { Question, earns_mark, is_correct }
 import ./hints
+import ./list_grading { gives_period }
 import ./notation { Answer, TermList, Unreadable }
 import ./score { Score }
 import ./wording { Step }
@@ -135,7 +136,7 @@ spec fn gave_equal_answer(lesson: Lesson) -> Bool {
 }
 
 spec fn was_judged_wrong() -> Bool {
-  grading.judge returned :wrong(_) or grading.judge_list returned :wrong(_)
+  grading.judge returned :wrong(_) or list_grading.judge_list returned :wrong(_)
 }
 
 // Takes a line that the student typed, and returns what the tutor says to it.
@@ -167,8 +168,8 @@ pub fn Lesson.respond(edit self, typed: Str) -> Text {
       and step == old @step
   }
 
-  claim grading.judge_list.calls.size == if gave_list() { 1 } else { 0 }
-  claim before grading.judge_list(list, expansion, done) {
+  claim list_grading.judge_list.calls.size == if gave_list() { 1 } else { 0 }
+  claim before list_grading.judge_list(list, expansion, done) {
     (last notation.read_list returned some(value) and value == list)
       and expansion == old @expansion
       and done == old @step
@@ -278,13 +279,13 @@ fn Lesson.mark(edit self, answer: Answer) -> Text {
 }
 
 fn Lesson.mark_list(edit self, list: TermList) -> Text {
-  match grading.judge_list(list, @expansion, @step) {
+  match list_grading.judge_list(list, @expansion, @step) {
     :right => @accept()
     :wrong(slip) => {
       @score.of(@question).slips += 1
       @current().explain_list(slip, list)
     }
-    :may_mark_thousands => not_counted(wording.ask_about_commas)
+    :not_counted(reason) => not_counted(@current().why_uncounted(reason))
   }
 }
 

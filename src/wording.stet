@@ -5,8 +5,9 @@ import ./expansion {
   Expansion, first_leftover_returns, multiples_repeat, repeats_every, true_leftover, true_quotient,
   true_term,
 }
-import ./grading { ListSlip, Uncounted, Slip, is_correct }
+import ./grading { Uncounted, Slip, is_correct }
 import ./isqrt
+import ./list_grading { ListSlip }
 import ./notation { TermList, Unreadable }
 import ./recurrence { Quotient, is_below_root }
 import ./surd { Surd }
@@ -247,15 +248,13 @@ pub fn Step.why_uncounted(self, reason: Uncounted) -> Text {
     :mixed_number => "That could be a product or a mixed number. Write one fraction."
     :not_one_fraction => "That's equal. Now write it as one fraction."
     :length_or_term => "That could be a length or a term. Type a length without brackets."
+    :thousands_comma => "If a comma marks thousands, leave it out. If not, put a space after it."
     :not_a_count => ask_for_count
     :term_for_length => "If you mean that the term {@term} repeats, tell me how many terms that is."
   }
 }
 
 pub const ask_for_count = "Type how many terms repeat, or list them with commas, or Enter to go on."
-
-pub const ask_about_commas =
-  "If a comma marks thousands, leave it out. If not, put a space after it."
 
 pub fn Step.terms_so_far(self) -> Text {
   "So far √{@n} = [{@floor}; {list_terms(@expansion, @number)}, …]"
