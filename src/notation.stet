@@ -1,11 +1,9 @@
 // Reads what a student types, such as (sqrt(7) - 1)/3, and works out its exact value. It refuses
 // whatever has two readings, since a wrong guess would mark a correct answer wrong.
-part proofs/notation
-
 import big { Integer, Nat }
 import scan
-import ./isqrt
-import ./surd { Surd, Value }
+import ./square_root { UnrelatedRoot }
+import ./surd { Surd }
 
 pub type Unreadable =
   | syntax
@@ -225,7 +223,9 @@ fn Parser.atom(edit self) -> Surd {
 
   @roots_read += 1
   match word {
-    "sqrt" | "root" => square_root(@radicand(), @n)
+    "sqrt" | "root" => square_root.of(@radicand(), @n) catch UnrelatedRoot(_) {
+      fail Unreadable.unrelated_root
+    }
     // r(7) may mean √7, or the lesson's root times 7.
     "r" if @input.skip_to_token() is some('(' | '[' | '{') => fail Unreadable.ambiguous
     "r" => Surd.of(0, 1, 1)
@@ -273,62 +273,4 @@ fn decimal_value(all: Str, places: Size) -> Surd? {
 
   top = try Nat.parse_decimal(all, all.size)
   Surd.reduced(top.to_integer(), Integer.from_int(0), Integer.from_int(10).pow(places))
-}
-
-spec fn is_root_of(x: Value, square: Value, n: Int) -> Bool {
-  x.denominator > 0 and x.whole >= 0 and x.roots >= 0 and x.times(x, n).equals(square)
-}
-
-// Takes a root that's rational, or a rational multiple of √n as √28 is of √7.
-fn square_root(square: Surd, n: Int) -> Surd {
-  claim if succeeds and n > 0 { is_root_of(result.value(), square.value(), n) }
-
-  // No root of either kind is refused.
-  claim if fails Unreadable(_) and n > 0 {
-    every x: Value {
-      if x.whole == 0 or x.roots == 0 { not is_root_of(x, square.value(), n) }
-    }
-  }
-
-  proof every_root_is_found(square.value(), n)
-  zero = Integer.from_int(0)
-  if not square.is_rational() or square.whole.compare(zero) < 0 { fail Unreadable.unrelated_root }
-
-  // √(p/q) = √(pq)/q = √(pqn)/(qn) × √n
-  product = square.whole.mul(square.denominator)
-  if exact_root(product) is some(root) {
-    rational = Surd.reduced(root, zero, square.denominator)
-    proof rational_root(rational.value(), square.value(), n, root.value())
-    return rational
-  }
-
-  root = exact_root(product.mul_int(n)) else fail Unreadable.unrelated_root
-  multiple = Surd.reduced(zero, root, square.denominator.mul_int(n))
-  proof if n > 0 {
-    multiple_root(multiple.value(), square.value(), n, root.value())
-  }
-
-  multiple
-}
-
-// Whether k is the square of some fraction.
-spec fn has_rational_root(k: Int) -> Bool {
-  any x: Value {
-    x.denominator != 0 and x.whole * x.whole == k * x.denominator * x.denominator
-  }
-}
-
-fn exact_root(square: Integer) -> Integer? {
-  claim if succeeds and result is some(found) {
-    found.value() >= 0 and found.value() * found.value() == square.value()
-  }
-
-  claim if succeeds and result is none and square.value() >= 0 {
-    not has_rational_root(square.value())
-  }
-
-  root = isqrt.floor_root(square.magnitude).to_integer()
-  if root.mul(root).compare(square) == 0 { return root }
-  proof if square.value() >= 0 { no_rational_root(square.value(), root.value()) }
-  none
 }

@@ -1,4 +1,4 @@
-part of notation
+part of square_root
 
 // √(p/q) = √(pq)/q
 proof fn rational_root(x: Value, square: Value, n: Int, root: Int) {
