@@ -4,8 +4,9 @@ import ./expansion { Expansion }
 import ./grading { Question, earns_mark, is_correct }
 import ./hints
 import ./list_grading { gives_period }
-import ./notation { Answer, TermList, Unreadable }
+import ./notation { Answer, Unreadable }
 import ./score { Score }
+import ./term_list { TermList }
 import ./wording { Step }
 
 pub type Lesson {
@@ -122,10 +123,10 @@ spec fn gave_correct_answer(lesson: Lesson) -> Bool {
   }
 }
 
-spec fn gave_list() -> Bool { notation.read_list returned some(_) }
+spec fn gave_list() -> Bool { term_list.read returned some(_) }
 
 spec fn gave_correct_list(lesson: Lesson) -> Bool {
-  any notation.read_list(_) returned some(list) { gives_period(list, lesson.expansion) }
+  any term_list.read(_) returned some(list) { gives_period(list, lesson.expansion) }
 }
 
 // Whether a line was read that has the right value, finished or not.
@@ -150,9 +151,8 @@ pub fn Lesson.respond(edit self, typed: Str) -> Text {
 
   // Any line but a command is read just as it was typed: for the period as a list, and if it isn't
   // one, as a number.
-  claim before notation.read_list(text) { text == typed }
-  claim notation.read_list.calls.size
-    == if was.question == :period and not is_command { 1 } else { 0 }
+  claim before term_list.read(text) { text == typed }
+  claim term_list.read.calls.size == if was.question == :period and not is_command { 1 } else { 0 }
   claim before notation.read(text, n) { text == typed and n == old @expansion.root.n }
   claim notation.read.calls.size == if is_command or gave_list() { 0 } else { 1 }
 
@@ -170,7 +170,7 @@ pub fn Lesson.respond(edit self, typed: Str) -> Text {
 
   claim list_grading.judge_list.calls.size == if gave_list() { 1 } else { 0 }
   claim before list_grading.judge_list(list, expansion, done) {
-    (last notation.read_list returned some(value) and value == list)
+    (last term_list.read returned some(value) and value == list)
       and expansion == old @expansion
       and done == old @step
   }
@@ -200,7 +200,7 @@ pub fn Lesson.respond(edit self, typed: Str) -> Text {
   }
 
   // A list with a comma that may mark thousands never costs it.
-  claim if (any notation.read_list returned some(list) { list.may_mark_thousands }) {
+  claim if (any term_list.read returned some(list) { list.may_mark_thousands }) {
     @score.slips() == was.score.slips()
   }
 
@@ -239,7 +239,7 @@ fn Lesson.show(edit self) -> Text {
 }
 
 fn Lesson.read_and_mark(edit self, typed: Str) -> Text {
-  if @question == :period and notation.read_list(typed) is some(list) { return @mark_list(list) }
+  if @question == :period and term_list.read(typed) is some(list) { return @mark_list(list) }
 
   n = @expansion.root.n
   answer = notation.read(typed, n) catch Unreadable(reason) {

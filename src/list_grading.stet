@@ -2,8 +2,8 @@
 import big
 import ./expansion { Expansion, multiples_repeat, true_term }
 import ./grading { Slip, Verdict, length_slip }
-import ./notation { TermList }
 import ./surd { Value }
+import ./term_list { TermList }
 
 pub type ListSlip =
   | term_differs(step: Size, written: big.Integer)

@@ -1,7 +1,7 @@
 import ./recurrence { Root }
 
 fn list_verdict(n: recurrence.Radicand, done: Size, typed: Str) -> Verdict<ListSlip> {
-  list = notation.read_list(typed) else panic("this is a list")
+  list = term_list.read(typed) else panic("this is a list")
   judge_list(list, Expansion.of(Root.of(n)), done)
 }
 

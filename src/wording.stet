@@ -8,9 +8,10 @@ import ./expansion {
 import ./grading { Uncounted, Slip, is_correct }
 import ./isqrt
 import ./list_grading { ListSlip }
-import ./notation { TermList, Unreadable }
+import ./notation { Unreadable }
 import ./recurrence { Quotient, is_below_root }
 import ./surd { Surd }
+import ./term_list { TermList }
 
 // A step takes `term` away from (√n + offset)/denominator.
 pub type Step {
