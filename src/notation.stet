@@ -2,6 +2,7 @@
 // whatever has two readings, since a wrong guess would mark a correct answer wrong.
 import big { Integer, Nat }
 import scan
+import ./shape { Shape, may_be_mixed_number }
 import ./square_root { UnrelatedRoot }
 import ./surd { Surd }
 import ./symbols { digits, respelled }
@@ -20,135 +21,134 @@ pub data Answer {
   value: Surd,
   has_root_in_divisor: Bool,
   has_decimal_point: Bool,
-  is_one_fraction: Bool,      // It's a whole number, or one over another.
-  may_be_mixed_number: Bool,  // It has a whole number and then a bracketed fraction, as in 4(4/11).
-  // It's one whole number with only brackets around it, as in (2).
-  is_one_number_in_brackets: Bool,
+  may_be_mixed_number: Bool,        // It has a whole number and then a bracketed fraction.
+  is_one_fraction: Bool,            // It's a whole number, or one over another.
+  is_one_number_in_brackets: Bool,  // It's one whole number with only brackets around it.
 }
 
-const brackets_and_spaces = ascii_set_where(c => c is '(' | ')' | '[' | ']' or c.is_space())
 const letters = ascii_set_where(c => c is 'a'..='z')
 
 // Reads an expression, in a lesson about √n.
 pub fn read(typed: Str, n: Int) -> Answer {
   text = respelled(typed)
   var parser = Parser { input: scan.new(text), n }
-  value = parser.sum() catch TooDeep(_) { fail Unreadable.too_deep }
+  Expression { value, shape } = parser.sum() catch TooDeep(_) { fail Unreadable.too_deep }
   if parser.input.skip_to_token() is not none { fail Unreadable.syntax }
+  is_one_number_in_brackets = shape.is_one_number_in_brackets() and value.to_whole() is not none
   Answer {
     value,
     has_root_in_divisor: parser.has_root_in_divisor,
-    has_decimal_point: text.contains("."),
-    is_one_fraction: is_one_fraction(text),
+    has_decimal_point: parser.has_decimal_point,
     may_be_mixed_number: parser.may_be_mixed_number,
-    is_one_number_in_brackets: value.to_whole() is not none and is_one_number_in_brackets(text),
+    is_one_fraction: shape.is_one_fraction(),
+    is_one_number_in_brackets,
   }
 }
 
-// The text has been parsed, so its brackets match.
-fn is_one_number_in_brackets(text: Str) -> Bool {
-  bare = text.trim_chars(brackets_and_spaces)
-  bare != text.trim() and bare.trim_prefix("+").trim().bytes.all(c => c.is_digit() or c == '.')
-}
+// An answer, or any part of one.
+type Expression { value: Surd, shape: Shape = :other }
 
-// This only matters for text that parses, so with no other symbols in it, its brackets can only
-// enclose. They turn into spaces, so that the product 2(3) isn't taken for 23.
-fn is_one_fraction(text: Str) -> Bool {
-  bare = text.replace("(", " ").replace(")", " ").replace("÷", "/")
-  bare.count("/") <= 1 and bare.split('/').all(part => part.trim().bytes.all(c => c.is_digit()))
-}
-
+// Its flags are for what counts wherever it stands in an answer. Each is set as that's read.
 type Parser {
   input: scan.Scanner,
   n: Int,
   roots_read: Size = 0,
   has_root_in_divisor: Bool = false,
+  has_decimal_point: Bool = false,
   may_be_mixed_number: Bool = false,
 }
 
-fn Parser.sum(edit self) -> Surd {
-  var value = @product()
-  while @input.skip_to_token() is some('+' | '-') { value = value.add(@product()) }
-  value
+fn Parser.sum(edit self) -> Expression {
+  var sum = @product()
+  while @input.skip_to_token() is some('+' | '-') {
+    sum = Expression { value: sum.value.add(@product().value) }
+  }
+
+  sum
 }
 
-fn Parser.product(edit self) -> Surd {
-  var value = @signed()
+fn Parser.product(edit self) -> Expression {
+  var product = @unmarked_product()
   loop {
     if @input.eat_token("/") or @input.eat_token("÷") {
-      reciprocal = @divisor().flipped(@n) else fail Unreadable.divides_by_zero
+      divisor = @divisor()
+      reciprocal = divisor.value.flipped(@n) else fail Unreadable.divides_by_zero
 
       // People write 1/2√3 both for √3/2 and for 1/(2√3).
       if @is_at_unmarked_factor() { fail Unreadable.ambiguous }
 
       // A slash in a divisor often marks a fraction, so 1 / 2/3 may be 3/2 as well as 1/6.
       if @input.skip_to_token() == '/' { fail Unreadable.ambiguous }
-      value = value.mul(reciprocal, @n)
-    } else if @input.eat_token("*") or @is_at_unmarked_factor() {
-      value = value.mul(@signed(), @n)
+      product = Expression {
+        value: product.value.mul(reciprocal, @n),
+        shape: :quotient(take product.shape, take divisor.shape),
+      }
+    } else if @input.eat_token("*") {
+      product = Expression { value: product.value.mul(@unmarked_product().value, @n) }
     } else {
-      return value
+      return product
     }
   }
 }
 
-fn Parser.divisor(edit self) -> Surd {
-  roots_before = @roots_read
-  value = @signed()
-  if @roots_read > roots_before { @has_root_in_divisor = true }
-  value
+// Reads one factor, or several with no * between them, as in 2√3.
+fn Parser.unmarked_product(edit self) -> Expression {
+  var product = @signed()
+  while @is_at_unmarked_factor() {
+    factor = @atom()
+    if may_be_mixed_number(product.shape, factor.shape) { @may_be_mixed_number = true }
+    product = Expression { value: product.value.mul(factor.value, @n) }
+  }
+
+  product
 }
 
-// Whether a factor follows with no * before it, as in 2√3. A number can't, since 1 1/2 isn't 1/2.
+// Whether a factor follows with no * before it. A number can't, since 1 1/2 isn't 1/2.
 fn Parser.is_at_unmarked_factor(edit self) -> Bool {
   @input.skip_to_token() is some('(' | '[' | '{' | 'a'..='z')
 }
 
-fn Parser.signed(edit self) -> Surd {
-  var is_negative = false
+fn Parser.divisor(edit self) -> Expression {
+  roots_before = @roots_read
+  divisor = @signed()
+  if @roots_read > roots_before { @has_root_in_divisor = true }
+  divisor
+}
+
+fn Parser.signed(edit self) -> Expression {
+  var signs = 0, is_negative = false
   loop {
     if @input.eat_token("-") {
       is_negative = not is_negative
     } else if not @input.eat_token("+") {
-      // The number just after a root sign isn't read here, so √19(1/2) is only a product.
-      if @is_at_mixed_number() { @may_be_mixed_number = true }
-      value = @atom()
-      return if is_negative { value.neg() } else { value }
+      break
     }
-  }
-}
 
-fn Parser.is_at_mixed_number(self) -> Bool {
-  var ahead = scan.new(@input.rest)
-  if ahead.eat_word(digits).is_empty() { return false }
-  group = leading_group(ahead.rest.trim_start()) else return false
-  fraction = group.replace("[", "(").replace("]", ")")
-  (fraction.contains("/") or fraction.contains("÷")) and is_one_fraction(fraction)
-}
-
-// If the text starts with a round or square bracket, returns it as far as the one that closes that.
-fn leading_group(text: Str) -> Str? {
-  var depth = 0
-  for at, c in text.bytes {
-    if c is '(' | '[' { depth += 1 }
-    if depth == 0 { return none }
-    if c is ')' | ']' { depth -= 1 }
-    if depth == 0 { return text[..at + 1] }
+    signs += 1
   }
 
-  none
+  if signs == 0 { return @atom() }
+  Expression { value, shape } = @atom()
+  if is_negative {
+    return Expression { value: value.neg(), shape: :other_signs(shape) }
+  }
+
+  Expression { value, shape: if signs == 1 { :plus(shape) } else { :other_signs(shape) } }
 }
 
-fn Parser.atom(edit self) -> Surd {
+fn Parser.atom(edit self) -> Expression {
   max_depth 200
 
-  if @input.eat_token("(") { return @sum_until(")") }
+  if @input.eat_token("(") {
+    Expression { value, shape } = @sum_until(")")
+    return Expression { value, shape: :round_brackets(shape) }
+  }
 
   // [x] may be x or its whole part, and those agree only for a whole number.
   if @input.eat_token("[") {
-    value = @sum_until("]")
+    Expression { value, shape } = @sum_until("]")
     if value.to_whole() is none { fail Unreadable.ambiguous_brackets }
-    return value
+    return Expression { value, shape: :square_brackets(shape) }
   }
 
   // {x} may be x or its fractional part.
@@ -158,11 +158,14 @@ fn Parser.atom(edit self) -> Surd {
   }
 
   word = @input.eat_word(letters)
-  if word.is_empty() { return @number() }
+  if word.is_empty() { @number() } else { Expression { value: @root(word) } }
+}
 
+// Reads the rest of a root that begins with this word.
+fn Parser.root(edit self, word: Str) -> Surd {
   @roots_read += 1
   match word {
-    "sqrt" | "root" => square_root.of(@radicand(), @n) catch UnrelatedRoot(_) {
+    "sqrt" | "root" => square_root.of(@radicand().value, @n) catch UnrelatedRoot(_) {
       fail Unreadable.unrelated_root
     }
     // r(7) may mean √7, or the lesson's root times 7.
@@ -172,27 +175,29 @@ fn Parser.atom(edit self) -> Surd {
   }
 }
 
-fn Parser.sum_until(edit self, close: Str) -> Surd {
-  value = @sum()
+fn Parser.sum_until(edit self, close: Str) -> Expression {
+  sum = @sum()
   if not @input.eat_token(close) { fail Unreadable.syntax }
-  value
+  sum
 }
 
 // Brackets of any shape only group after a root sign, as in sqrt{7}.
-fn Parser.radicand(edit self) -> Surd {
+fn Parser.radicand(edit self) -> Expression {
   if @input.eat_token("[") { return @sum_until("]") }
   if @input.eat_token("\{") { return @sum_until("}") }
   @atom()
 }
 
-fn Parser.number(edit self) -> Surd {
+fn Parser.number(edit self) -> Expression {
   whole = @input.eat_while(digits)
   has_point = @input.eat(".")
   fraction = @input.eat_while(digits)
+  if has_point { @has_decimal_point = true }
 
   // 0.1(6) may be a product, or the recurring decimal 0.1666….
   if has_point and @is_at_bracketed_digits() { fail Unreadable.ambiguous_decimal }
-  decimal_value(whole + fraction, fraction.size) else fail Unreadable.syntax
+  value = decimal_value(whole + fraction, fraction.size) else fail Unreadable.syntax
+  Expression { value, shape: if has_point { :decimal } else { :digits } }
 }
 
 fn Parser.is_at_bracketed_digits(self) -> Bool {

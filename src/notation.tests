@@ -135,6 +135,17 @@ test "a number is in brackets only if it's whole, and there's nothing else aroun
   ).is_one_number_in_brackets
 }
 
+test "a number in brackets may have one plus sign, just before its digits" {
+  expect read(each("([+ 2.])", "[+2]"), 7).is_one_number_in_brackets
+  expect not read(each("+(2)", "(+(2))", "(++2)", "(--2)", "(-0)"), 7).is_one_number_in_brackets
+}
+
+test "square brackets may be in a mixed number, though not in one fraction" {
+  fraction = each("([4]/11)", "(4/[(11)])", "([22/11])")
+  expect read("4{fraction}", 7).may_be_mixed_number
+  expect not read(fraction, 7).is_one_fraction
+}
+
 test "what the tutor writes, it reads back" (whole: Int, roots: Int, denominator: Int) {
   if denominator == 0 { return }
   expect read(Surd.of(whole, roots, denominator).text(12), 12).value
