@@ -222,7 +222,7 @@ pub fn Lesson.respond(edit self, typed: Str) -> Text {
     "hint" | "h" | "?" => @hint()
     "show" => @show()
     "" | "n" | "no" | "not yet" if @question == :period => @decline_period()
-    "y" | "yes" if @question == :period => wording.ask_for_count
+    "y" | "yes" if @question == :period => wording.ask_for_period
     else => @read_and_mark(typed)
   }
 }
@@ -243,7 +243,7 @@ fn Lesson.read_and_mark(edit self, typed: Str) -> Text {
 
   n = @expansion.root.n
   answer = notation.read(typed, n) catch Unreadable(reason) {
-    if @question == :period { return not_counted(wording.ask_for_count) }
+    if @question == :period { return not_counted(wording.ask_for_period) }
     return not_counted(wording.why_unreadable(reason, n))
   }
 
@@ -302,32 +302,18 @@ fn Lesson.move_on(edit self) -> Text {
   claim @place()
     == if old @question == :period { (old self).place() } else { (old self).next_place() }
 
+  answer = @current().state_answer(@question)
   @has_had_nudge = false
-  step = Step.of(@expansion, @step)
   match @question {
-    :flip => {
-      @question = :term
-      step.flip_working()
-    }
-    :term => {
-      @question = :leftover
-      "{step.quotient()} is between {step.term} and {step.term + 1}, so the term is {step.term}."
-    }
-    :leftover => {
-      answer = "{step.leftover()} is left over."
-      if @step == 0 { return "{answer}\n{@next_step()}" }
-      @question = if @is_by_hand { :convergent } else { :period }
-      "{answer}\n{step.terms_so_far()}"
-    }
-    :convergent => {
-      @question = :period
-      step.state_convergent()
-    }
-    :period => {
-      @is_over = true
-      wording.conclusion(@expansion)
-    }
+    :flip => @question = :term
+    :term => @question = :leftover
+    :leftover if @step == 0 => return "{answer}\n{@next_step()}"
+    :leftover if @is_by_hand => @question = :convergent
+    :leftover | :convergent => @question = :period
+    :period => @is_over = true
   }
+
+  answer
 }
 
 // Waiting to see more terms is never a slip, even once the pattern has come around.

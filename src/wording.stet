@@ -5,7 +5,7 @@ import ./expansion {
   Expansion, first_leftover_returns, multiples_repeat, repeats_every, true_leftover, true_quotient,
   true_term,
 }
-import ./grading { Uncounted, Slip, is_correct }
+import ./grading { Question, Slip, Uncounted, is_correct }
 import ./isqrt
 import ./list_grading { ListSlip }
 import ./notation { Unreadable }
@@ -70,13 +70,30 @@ pub fn Step.heading_by_hand(self) -> Text {
 // The last leftover upside down, with its root still in the denominator.
 pub fn Step.upturned(self) -> Text { "{@previous().denominator}/(√{@n} - {@offset})" }
 
-pub fn Step.flip_working(self) -> Text {
+// Gives a question's answer, once the student has found it or asked to be shown.
+pub fn Step.state_answer(self, question: Question) -> Text {
+  match question {
+    :flip => @flip_working()
+    :term => "{@quotient()} is between {@term} and {@term + 1}, so the term is {@term}."
+    :leftover => @state_leftover()
+    :convergent => @state_convergent()
+    :period => conclusion(@expansion)
+  }
+}
+
+fn Step.flip_working(self) -> Text {
   top = @previous().denominator
   cleared = if top == 1 { "" } else { " = {top}(√{@n} + {@offset})/{@n - @offset * @offset}" }
   "{@upturned()}{cleared} = {@quotient()}"
 }
 
-pub fn Step.state_convergent(self) -> Text {
+fn Step.state_leftover(self) -> Text {
+  answer = "{@leftover()} is left over."
+  if @number == 0 { return answer }
+  "{answer}\nSo far √{@n} = [{@floor}; {list_terms(@expansion, @number)}, …]"
+}
+
+fn Step.state_convergent(self) -> Text {
   Convergent { top, bottom, gap } = Convergent.of(convergents.at_step(@expansion, @number), @n)
   "The convergent is {top}/{bottom}, and {top}² - {@n} × {bottom}² = {gap}."
 }
@@ -250,19 +267,16 @@ pub fn Step.why_uncounted(self, reason: Uncounted) -> Text {
     :not_one_fraction => "That's equal. Now write it as one fraction."
     :length_or_term => "That could be a length or a term. Type a length without brackets."
     :thousands_comma => "If a comma marks thousands, leave it out. If not, put a space after it."
-    :not_a_count => ask_for_count
+    :not_a_count => ask_for_period
     :term_for_length => "If you mean that the term {@term} repeats, tell me how many terms that is."
   }
 }
 
-pub const ask_for_count = "Type how many terms repeat, or list them with commas, or Enter to go on."
-
-pub fn Step.terms_so_far(self) -> Text {
-  "So far √{@n} = [{@floor}; {list_terms(@expansion, @number)}, …]"
-}
+pub const ask_for_period =
+  "Type how many terms repeat, or list them with commas, or Enter to go on."
 
 // Gives the period, and the reason why it is one.
-pub fn conclusion(expansion: Expansion) -> Text {
+fn conclusion(expansion: Expansion) -> Text {
   first = Step.of(expansion, 0)
   period = expansion.period()
   "The period is {period}: step {period} leaves {first.leftover()}, just as step 0 did.\n"
