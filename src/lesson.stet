@@ -1,12 +1,12 @@
 // A lesson on one number: which question is open, and the score so far.
 import ./convergents
 import ./expansion { Expansion }
-import ./grading { Question, earns_mark, is_correct }
+import ./grading { Question, Verdict, earns_mark, is_correct }
 import ./hints
 import ./list_grading { gives_period }
-import ./notation { Answer, Unreadable }
+import ./notation { Unreadable }
 import ./score { Score }
-import ./term_list { TermList }
+import ./term_list
 import ./wording { Step }
 
 pub type Lesson {
@@ -223,7 +223,7 @@ pub fn Lesson.respond(edit self, typed: Str) -> Text {
     "show" => @show()
     "" | "n" | "no" | "not yet" if @question == :period => @decline_period()
     "y" | "yes" if @question == :period => wording.ask_for_period
-    else => @read_and_mark(typed)
+    else => @mark(typed)
   }
 }
 
@@ -238,61 +238,44 @@ fn Lesson.show(edit self) -> Text {
   @move_on()
 }
 
-fn Lesson.read_and_mark(edit self, typed: Str) -> Text {
-  if @question == :period and term_list.read(typed) is some(list) { return @mark_list(list) }
-
-  n = @expansion.root.n
-  answer = notation.read(typed, n) catch Unreadable(reason) {
+fn Lesson.mark(edit self, typed: Str) -> Text {
+  verdict = @judge(typed) catch Unreadable(reason) {
     if @question == :period { return not_counted(wording.ask_for_period) }
-    return not_counted(wording.why_unreadable(reason, n))
+    return not_counted(wording.why_unreadable(reason, @expansion.root.n))
   }
 
-  @mark(answer)
+  match take verdict {
+    :right => {
+      @score.of(@question).right += 1
+      "Right. {@move_on()}"
+    }
+    :wrong(explanation) => {
+      @score.of(@question).slips += 1
+      explanation
+    }
+    :not_counted(reason) => not_counted(@current().why_uncounted(reason))
+  }
+}
+
+// Reads a line as an answer to the open question, and returns its verdict with any slip in words.
+fn Lesson.judge(self, typed: Str) -> Verdict<Text> {
+  if @question == :period and term_list.read(typed) is some(list) {
+    return match list_grading.judge_list(list, @expansion, @step) {
+      :right => :right
+      :wrong(slip) => :wrong(@current().explain_list(slip, list))
+      :not_counted(reason) => :not_counted(reason)
+    }
+  }
+
+  answer = notation.read(typed, @expansion.root.n)
+  match grading.judge(answer, @question, @expansion, @step) {
+    :right => :right
+    :wrong(slip) => :wrong(@current().explain(slip, answer.value))
+    :not_counted(reason) => :not_counted(reason)
+  }
 }
 
 fn not_counted(reason: Str) -> Text { "{reason} (Not counted.)" }
-
-fn Lesson.mark(edit self, answer: Answer) -> Text {
-  spec was_correct = earns_mark(answer, old @question, old @expansion, old @step)
-
-  // A correct answer earns its mark, and never counts as a slip.
-  claim if was_correct {
-    @score.right() == old @score.right() + 1 and @score.slips() == old @score.slips()
-  }
-
-  // Any other earns nothing, and leaves the question open.
-  claim if not was_correct {
-    @score.right() == old @score.right() and @question == old @question and @step == old @step
-  }
-
-  // The only answer that ends the lesson is the true period.
-  claim @is_over == (old @is_over or (was_correct and old @question == :period))
-
-  match grading.judge(answer, @question, @expansion, @step) {
-    :right => @accept()
-    :wrong(slip) => {
-      @score.of(@question).slips += 1
-      @current().explain(slip, answer.value)
-    }
-    :not_counted(reason) => not_counted(@current().why_uncounted(reason))
-  }
-}
-
-fn Lesson.mark_list(edit self, list: TermList) -> Text {
-  match list_grading.judge_list(list, @expansion, @step) {
-    :right => @accept()
-    :wrong(slip) => {
-      @score.of(@question).slips += 1
-      @current().explain_list(slip, list)
-    }
-    :not_counted(reason) => not_counted(@current().why_uncounted(reason))
-  }
-}
-
-fn Lesson.accept(edit self) -> Text {
-  @score.of(@question).right += 1
-  "Right. {@move_on()}"
-}
 
 // States the answer to the open question, and opens the next.
 fn Lesson.move_on(edit self) -> Text {
