@@ -1,12 +1,14 @@
 // A lesson on one number: which question is open, and the score so far.
+part lesson_spec
+
 import ./convergents
 import ./expansion { Expansion }
-import ./grading { Question, Verdict, earns_mark, is_correct }
+import ./grading { Question, Verdict, earns_mark, has_two_readings, is_correct }
 import ./hints
 import ./list_grading { gives_period }
-import ./notation { Unreadable }
+import ./notation { Answer, Unreadable }
 import ./score { Score }
-import ./term_list
+import ./term_list { TermList }
 import ./wording { Step }
 
 pub type Lesson {
@@ -116,31 +118,8 @@ pub fn Lesson.prompt(self) -> Text {
   }
 }
 
-// Whether a line was read, and is a finished, correct answer to this lesson's open question.
-spec fn gave_correct_answer(lesson: Lesson) -> Bool {
-  gave_correct_list(lesson) or any notation.read(_, _) returned answer {
-    earns_mark(answer, lesson.question, lesson.expansion, lesson.step)
-  }
-}
-
-spec fn gave_list() -> Bool { term_list.read returned some(_) }
-
-spec fn gave_correct_list(lesson: Lesson) -> Bool {
-  any term_list.read(_) returned some(list) { gives_period(list, lesson.expansion) }
-}
-
-// Whether a line was read that has the right value, finished or not.
-spec fn gave_equal_answer(lesson: Lesson) -> Bool {
-  any notation.read(_, _) returned answer {
-    is_correct(answer.value, lesson.question, lesson.expansion, lesson.step)
-  }
-}
-
-spec fn was_judged_wrong() -> Bool {
-  grading.judge returned :wrong(_) or list_grading.judge_list returned :wrong(_)
-}
-
-// Takes a line that the student typed, and returns what the tutor says to it.
+// Takes a line that the student typed, and returns what the tutor says to it. The words that its
+// claims use are defined in lesson_spec.stet.
 pub fn Lesson.respond(edit self, typed: Str) -> Text {
   proved require not @is_over
   spec was = old self
@@ -149,73 +128,42 @@ pub fn Lesson.respond(edit self, typed: Str) -> Text {
   spec is_yes = was.question == :period and typed is "y" | "yes"
   spec is_command = typed is "help" | "show" or is_hint or is_no or is_yes
 
-  // Any line but a command is read just as it was typed: for the period as a list, and if it isn't
-  // one, as a number.
-  claim before term_list.read(text) { text == typed }
-  claim term_list.read.calls.size == if was.question == :period and not is_command { 1 } else { 0 }
-  claim before notation.read(text, n) { text == typed and n == old @expansion.root.n }
-  claim notation.read.calls.size == if is_command or gave_list() { 0 } else { 1 }
-
-  // A correct answer earns its mark, and nothing else does.
+  // **The score.** Each mark, slip, show and hint counts once, under the open question's kind.
   claim @score.right() == was.score.right() + if gave_correct_answer(was) { 1 } else { 0 }
-
-  // Every answer that's read is judged, against the open question.
-  claim grading.judge.calls.size == if notation.read returned _ { 1 } else { 0 }
-  claim before grading.judge(answer, question, expansion, step) {
-    (last notation.read returned value and value == answer)
-      and question == old @question
-      and expansion == old @expansion
-      and step == old @step
-  }
-
-  claim list_grading.judge_list.calls.size == if gave_list() { 1 } else { 0 }
-  claim before list_grading.judge_list(list, expansion, done) {
-    (last term_list.read returned some(value) and value == list)
-      and expansion == old @expansion
-      and done == old @step
-  }
-
-  // A slip is a wrong answer. So no command is one, and nor is an equal or unreadable answer.
   claim @score.slips() == was.score.slips() + if was_judged_wrong() { 1 } else { 0 }
-  claim @score.slips() == was.score.slips()
-    or (notation.read returned _ and not gave_equal_answer(was))
-    or (gave_list() and not gave_correct_list(was))
-
-  // A flip or leftover with a decimal point never costs a mark.
-  claim if was.question is :flip | :leftover
-      and (any notation.read returned x { x.has_decimal_point }) {
-    @score.slips() == was.score.slips()
-  }
-
-  // A flip, leftover or convergent that may have a mixed number in it neither earns nor costs one.
-  claim if was.question is :flip | :leftover | :convergent
-      and (any notation.read returned x { x.may_be_mixed_number }) {
-    @score == was.score
-  }
-
-  // One number in brackets neither earns nor costs the period's mark.
-  claim if was.question == :period
-      and (any notation.read returned x { x.is_one_number_in_brackets }) {
-    @score == was.score
-  }
-
-  // A list with a comma that may mark thousands never costs it.
-  claim if (any term_list.read returned some(list) { list.may_mark_thousands }) {
-    @score.slips() == was.score.slips()
-  }
-
   claim @score.shown() == was.score.shown() + if typed == "show" { 1 } else { 0 }
   claim @score.hints() == was.score.hints() + if is_hint { 1 } else { 0 }
-
-  // All of that is counted under the open question's kind.
   claim every other: Question {
     other == was.question or @score.of(other) == was.score.of(other)
   }
 
-  // The question stays open until it's answered, shown, or for the period, put off.
+  // Only a wrong value costs a mark, and not if it may be rounded or could mean two things.
+  claim @score.slips() == was.score.slips() or gave_wrong_value(was)
+  claim if gave_decimal(was) or gave_thousands_comma() { @score.slips() == was.score.slips() }
+  claim if gave_two_readings(was) { @score == was.score }
+
+  // **The order.** The question stays open until it's answered, shown, or for the period, put off.
   claim @is_over == (was.question == :period and (gave_correct_answer(was) or typed == "show"))
   claim (@place() != was.place() or @is_over)
     == (gave_correct_answer(was) or typed == "show" or is_no)
+
+  // **The calls,** which tie those claims to what was typed. Any line but a command is read just as
+  // it stands: for the period as a list, and if it isn't one, as a number.
+  claim term_list.read.calls.size == if was.question == :period and not is_command { 1 } else { 0 }
+  claim notation.read.calls.size == if is_command or gave_list() { 0 } else { 1 }
+  claim before term_list.read(text) { text == typed }
+  claim before notation.read(text, n) { text == typed and n == old @expansion.root.n }
+
+  // Whatever is read is judged once, against the open question.
+  claim list_grading.judge_list.calls.size == if gave_list() { 1 } else { 0 }
+  claim grading.judge.calls.size == if notation.read returned _ { 1 } else { 0 }
+  claim before list_grading.judge_list(list, expansion, done) {
+    just_read_list(list) and (expansion, done) == old (@expansion, @step)
+  }
+
+  claim before grading.judge(answer, question, expansion, step) {
+    just_read(answer) and (question, expansion, step) == old (@question, @expansion, @step)
+  }
 
   match typed {
     "help" => @instructions()
