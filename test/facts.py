@@ -10,8 +10,8 @@ import math
 import os
 import re
 import subprocess
+from dataclasses import dataclass, replace
 from fractions import Fraction
-from types import SimpleNamespace
 
 from numbers_with_roots import Number, expand, fold, read
 
@@ -22,6 +22,44 @@ PROMPTS = {
     "convergent": "Convergent? ",
     "period": "Has the pattern come around? Type its length, or Enter if not: ",
 }
+
+
+@dataclass(frozen=True)
+class Situation:
+    """A lesson on √n, its open question, and the line that the student types there."""
+
+    n: int
+    period: int
+    terms: list[int]
+    leftovers: list[Number]
+    step: int
+    question: str
+    line: str = ""
+    answer: Number | None = None  # The line's value, unless it's a command or a list.
+    listed: list | None = None  # A list's terms from step 0, with None if she leaves that one out.
+    is_uncounted_form: bool = False  # It's written in a way that can't earn a mark.
+
+    @property
+    def root(self):
+        return Number(0, 1, self.n)
+
+    @property
+    def term(self):
+        return self.terms[self.step]
+
+    @property
+    def left(self):
+        return self.leftovers[self.step]
+
+    @functools.cached_property
+    def x(self):
+        """The number that this step works on."""
+        return self.left + self.term
+
+    @property
+    def length(self):
+        """The length that she gives the period, as a number or by listing that many terms."""
+        return Number(len(self.listed) - 1, 0, self.n) if self.listed else self.answer
 
 
 def is_period(s, length):
@@ -90,7 +128,7 @@ def lists(s, terms, last):
 
 def first_difference(s):
     """Returns the first of her steps that her list gets wrong, with its term and what she wrote."""
-    pairs = enumerate(zip(s.terms[: s.step + 1], s.written))
+    pairs = enumerate(zip(s.terms[: s.step + 1], s.listed))
     return next(((step, term, k) for step, (term, k) in pairs if k not in [term, None]), None)
 
 
@@ -99,7 +137,7 @@ def check_wrong_list(s, reply):
     if first_difference(s):
         assert "but you wrote" in reply, (s.n, s.line)
     else:
-        assert ("That fits the steps" in reply) == (s.answer > s.step), (s.n, s.line)
+        assert ("That fits the steps" in reply) == (s.length > s.step), (s.n, s.line)
     assert not re.match(r"Right\.|.*\(Not counted\.\)", reply), (s.n, s.line)
     assert all(int(step) <= s.step for step in re.findall(r"[Ss]tep (\d+)", reply)), (s.n, s.line)
 
@@ -108,11 +146,11 @@ def check_wrong_list(s, reply):
 # test is given the situation s, and then each of those.
 SENTENCES = {
     "flip": {
-        "Right. *": lambda s, equation: not s.is_unfinished and all(
+        "Right. *": lambda s, equation: not s.is_uncounted_form and all(
             read(side, s.n) == 1 / s.leftovers[s.step - 1] == s.answer for side in equation.split(" = ")
         ),
         "That's equal, but a root is still in a denominator. (Not counted.)": lambda s:
-            s.answer == s.x and s.is_unfinished,
+            s.answer == s.x and s.is_uncounted_form,
         "No decimal or plain fraction is exact here. Keep @ in your answer. (Not counted.)":
             lambda s, root: root == s.root and s.answer.b == 0,
         "That isn't exactly right. Write it without decimals. (Not counted.)": lambda s:
@@ -130,15 +168,15 @@ SENTENCES = {
         "I read @, which isn't 1 over @.": lambda s, typed, last:
             first_slip(s) == "other" and typed == s.answer and last == 1 / s.x,
         "Turn it upside down, and multiply top and bottom by the new bottom's conjugate.":
-            lambda s: s.answer is None,
+            lambda s: s.line == "hint",
         "@ is @/(# - #²). Tidy that up.": lambda s, x, top, n, k: x == s.x == top / (n - k * k),
     },
     "convergent": {
         "Right. The convergent is #/#, and #² - # × #² = #.": lambda s, top, bottom, p, n, q, gap:
             (top, bottom) == (p, q) == convergent(s).as_integer_ratio() and n == s.n
-            and gap == p * p - n * q * q and s.answer == convergent(s) and not s.is_unfinished,
+            and gap == p * p - n * q * q and s.answer == convergent(s) and not s.is_uncounted_form,
         "That's equal. Now write it as one fraction. (Not counted.)": lambda s:
-            s.answer == convergent(s) and s.is_unfinished and "." not in s.line,
+            s.answer == convergent(s) and s.is_uncounted_form and "." not in s.line,
         "Decimals aren't marked here. Write one fraction. (Not counted.)": lambda s: "." in s.line,
         "That could be a product or a mixed number. Write one fraction. (Not counted.)": has_mixed_number,
         "That's upside down.": lambda s: first_slip(s) == "upside down",
@@ -225,33 +263,33 @@ SENTENCES = {
     },
     "period": {
         "Right. The period is #: step # leaves @, just as step 0 did.": lambda s, k, step, left:
-            k == step == s.period == s.answer and left == s.leftovers[step] == s.leftovers[0],
+            k == step == s.period == s.length and left == s.leftovers[step] == s.leftovers[0],
         "@ = [#; (*)], where the part in round brackets repeats forever.":
             lambda s, root, first, terms:
             root == s.root and first == s.terms[0] and lists(s, terms, s.period),
         "The terms do repeat every #, but they repeat sooner than that too.": lambda s, k:
-            k == s.answer and is_period(s, k) and k > s.period,
+            k == s.length and is_period(s, k) and k > s.period,
         "No. Step # gave the term #, but step # gave #.": lambda s, i, term, j, later:
-            1 <= i < j <= s.step and j - i == s.answer
+            1 <= i < j <= s.step and j - i == s.length
             and s.terms[i] == term != later == s.terms[j],
         "No. Terms can mislead, so compare leftovers: step 0 left @, but step # left @.":
-            lambda s, first, k, later: s.answer == k <= s.step and not is_period(s, k)
+            lambda s, first, k, later: s.length == k <= s.step and not is_period(s, k)
             and s.leftovers[0] == first != later == s.leftovers[k],
         "No, that isn't the period. It's also more steps than you've done since step 0.": lambda s:
-            s.answer > s.step and not is_period(s, int(s.answer.a)),
+            s.length > s.step and not is_period(s, int(s.length.a)),
         "No. Step # gave the term #, but you wrote #.": lambda s, *said: said == first_difference(s),
         "No. That fits the steps you've done, but it isn't exactly one round of the part that repeats.":
-            lambda s: not first_difference(s) and s.written[1:] != s.terms[1 : s.period + 1],
+            lambda s: not first_difference(s) and s.listed[1:] != s.terms[1 : s.period + 1],
         "Type how many terms repeat, or list them with commas, or Enter to go on. (Not counted.)":
-            lambda s: not (s.answer.is_whole() and s.answer > 0),
+            lambda s: not (s.length.is_whole() and s.length > 0),
         "That could be a length or a term. Type a length without brackets. (Not counted.)": lambda s:
             re.fullmatch(r"\(\d+\)|\[\d+]", s.line),
         "If a comma marks thousands, leave it out. If not, put a space after it. (Not counted.)":
             lambda s: re.search(r"\d,\d{3}(?!\d)", s.line),
         "If you mean that the term # repeats, tell me how many terms that is. (Not counted.)":
-            lambda s, term: term == s.answer and set(s.terms[1:]) == {term},
+            lambda s, term: term == s.length and set(s.terms[1:]) == {term},
         "Compare leftovers, not terms. Once a leftover comes back, all that follows repeats.":
-            lambda s: s.answer is None,
+            lambda s: s.line == "hint",
         "No leftover has come back yet, so keep going.": lambda s: not has_come_around(s),
         "Step # left what step 0 did. Count the terms from step 1 to step #.": lambda s, step, last:
             step == last == s.period <= s.step and s.leftovers[step] == s.leftovers[0],
@@ -281,6 +319,11 @@ def check(s, line):
             unheard.discard((s.question, sentence))
             return
     raise AssertionError(f"nothing checks this sentence: {line}")
+
+
+def right_answer(s):
+    answers = dict(flip=s.x, term=s.term, leftover=s.left, convergent=convergent(s), period=s.period)
+    return answers[s.question]
 
 
 def wrong_answers(s):
@@ -322,21 +365,29 @@ def list_text(first, *run):
 
 
 def unfinished_forms(question, answer):
-    """Returns ways to write this value that can't earn a mark."""
-    mixed = [f"{answer - 1} + 2(1/2)", f"{answer + Fraction(3, 2)} - 1(1/2)"]
+    """Returns ways to write this value that leave some working to do."""
     if question == "flip":
-        return [f"({answer})/√1", f"7({answer})r ÷ (7r)", *mixed]
-    if question == "leftover":
-        return mixed
+        return [f"({answer})/√1", f"7({answer})r ÷ (7r)"]
     if question == "convergent":
-        forms = [f"{answer - 1} + 1", f"1.0*({answer})", *mixed]
-        if answer.b == 0 and answer.a >= 0:
-            top, bottom = answer.a.as_integer_ratio()
-            forms += [f"{top // bottom}({top % bottom}/{bottom})", f"1({top}/{bottom})"]
-        return forms
-    if question == "period" and answer.is_whole() and answer >= 0:
-        return [f"({answer})", f"[{answer}]", f"{answer + 1},000"]
+        return [f"{answer - 1} + 1", with_decimal_point(answer)]
     return []
+
+
+def ambiguous_forms(question, answer):
+    """Returns mixed numbers, bracketed lengths and thousands commas, made from this value."""
+    forms = []
+    if question in ["flip", "leftover", "convergent"]:
+        forms += [f"{answer - 1} + 2(1/2)", f"{answer + Fraction(3, 2)} - 1(1/2)"]
+    if question == "convergent" and answer.b == 0 and answer.a >= 0:
+        top, bottom = answer.a.as_integer_ratio()
+        forms += [f"{top // bottom}({top % bottom}/{bottom})", f"1({top}/{bottom})"]
+    if question == "period" and answer.is_whole() and answer >= 0:
+        forms += [f"({answer})", f"[{answer}]", f"{answer + 1},000"]
+    return forms
+
+
+def with_decimal_point(answer):
+    return f"1.0*({answer})"
 
 
 def questions(step, by_hand):
@@ -345,70 +396,64 @@ def questions(step, by_hand):
     return list(PROMPTS) if by_hand else ["term", "leftover", "period"]
 
 
+def tries(s, gets_it_right):
+    """Yields the situation for each line that she types at one question."""
+    right = s.root.lift(right_answer(s))
+    wrong = [s.root.lift(each) for each in wrong_answers(s) if each != right]
+
+    yield from [replace(s, line="hint")] * 2
+    if s.question == "period":
+        for listed in wrong_lists(s):
+            yield replace(s, line=list_text(*listed), listed=listed)
+    for answer in [*wrong, right]:
+        for line in unfinished_forms(s.question, answer) + ambiguous_forms(s.question, answer):
+            yield replace(s, line=line, answer=answer, is_uncounted_form=True)
+    if s.question in ["flip", "leftover"]:
+        for answer in wrong:
+            yield replace(s, line=with_decimal_point(answer), answer=answer)
+    for answer in wrong:
+        yield replace(s, line=str(answer), answer=answer)
+    yield replace(s, line=str(right), answer=right) if gets_it_right else replace(s, line="")
+
+
 def plan(n, by_hand):
-    """Yields each line that the student types, with the situation that she types it in."""
+    """Yields the situation for each line that she types in a lesson."""
     steps = expand(n)
     period = len(steps) - 1
     steps += steps[1:] * 2
     terms = [term for term, _, _ in steps]
     leftovers = [Number(a, b, n) for _, a, b in steps]
-    lesson = dict(n=n, period=period, root=Number(0, 1, n), terms=terms, leftovers=leftovers)
 
     last = period + 2  # She goes on past the period, to hear what the tutor says about that.
     for step in range(last + 1):
-        term, left = terms[step], leftovers[step]
-        rights = dict(
-            flip=left + term, term=term, leftover=left, convergent=fold(terms[: step + 1]), period=period
-        )
         for question in questions(step, by_hand):
-            right = rights[question]
-            here = dict(lesson, step=step, question=question, term=term, left=left, x=left + term)
-            s = SimpleNamespace(**here, answer=None)
-            yield from [("hint", s), ("hint", s)]
-            moves_on = question == "period" and step < last
-            for written in wrong_lists(s) if question == "period" else []:
-                line, length = list_text(*written), Number(len(written) - 1, 0, n)
-                yield line, SimpleNamespace(**here, answer=length, line=line, written=written)
-            answers = [each for each in wrong_answers(s) if each != right]
-            for each in answers + [right]:
-                answer = Number(0, 0, n) + each
-                for line in unfinished_forms(question, answer):
-                    yield line, SimpleNamespace(**here, answer=answer, line=line, is_unfinished=True)
-            for each in answers if question in ["flip", "leftover"] else []:
-                answer = Number(0, 0, n) + each
-                line = f"1.0*({answer})"
-                yield line, SimpleNamespace(**here, answer=answer, line=line, is_unfinished=False)
-            for each in answers if moves_on else answers + [right]:
-                answer = Number(0, 0, n) + each
-                line = str(answer)
-                yield line, SimpleNamespace(**here, answer=answer, line=line, is_unfinished=False)
-            if moves_on:
-                yield "", s
+            s = Situation(n, period, terms, leftovers, step, question)
+            yield from tries(s, gets_it_right=question != "period" or step == last)
 
 
 def work(n, by_hand):
     turns = list(plan(n, by_hand))
-    typed = "".join(f"{line}\n" for line, _ in turns)
+    typed = "".join(f"{s.line}\n" for s in turns)
     command = [os.environ["PROGRAM"], *["--by-hand"] * by_hand, str(n)]
     done = subprocess.run(command, input=typed, capture_output=True, encoding="utf-8", timeout=60)
     lesson, summary = done.stdout.split("\nSquaring the convergents")
     parts = re.split("(" + "|".join(map(re.escape, PROMPTS.values())) + ")", lesson)
-    assert done.returncode == 0 and parts[1::2] == [PROMPTS[s.question] for _, s in turns], n
+    assert done.returncode == 0 and parts[1::2] == [PROMPTS[s.question] for s in turns], n
 
     marks, slips_by_question = collections.Counter(), collections.Counter()
-    for (line, s), part in zip(turns, parts[2::2]):
+    for s, part in zip(turns, parts[2::2]):
         echo, *reply = part.split("\n")
-        assert echo == line and any(reply), n
+        assert echo == s.line and any(reply), n
         for sentence in filter(None, reply):
             check(s, sentence)
-        if hasattr(s, "written"):
+        if s.listed:
             check_wrong_list(s, reply[0])
-        if "." in line:
-            assert reply[0].endswith("(Not counted.)"), (n, line)
-        if line == "":
+        if "." in s.line:
+            assert reply[0].endswith("(Not counted.)"), (n, s.line)
+        if s.line == "":
             assert ("look back" in part) == has_come_around(s), n
         marks[s.question] += reply[0].startswith("Right.")
-        if s.answer is not None and not re.match(r"Right\.|.*\(Not counted\.\)", reply[0]):
+        if s.line not in ["hint", ""] and not re.match(r"Right\.|.*\(Not counted\.\)", reply[0]):
             slips_by_question[s.question] += 1
 
     right, slips = marks.total(), slips_by_question.total()
@@ -416,7 +461,7 @@ def work(n, by_hand):
         f"{kind}{'s' * (kind != 'period')} {marks[kind]} of {marks[kind] + slips_by_question[kind]}"
         for kind in PROMPTS
     )
-    hints = sum(line == "hint" for line, _ in turns)
+    hints = sum(s.line == "hint" for s in turns)
     assert summary.endswith(
         f"Grade: {right} right out of {right + slips} ({100 * right // (right + slips)}%), "
         f"with {slips:,} slips, 0 answers shown and {hints} hints.\n"
