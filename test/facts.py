@@ -7,21 +7,13 @@ has to be one of the sentences below, and has to hold by this script's own arith
 import collections
 import functools
 import math
-import os
 import re
-import subprocess
 from dataclasses import dataclass, replace
 from fractions import Fraction
 
+import tutor
 from numbers_with_roots import Number, expand, fold, read
-
-PROMPTS = {
-    "flip": "Flipped? ",
-    "term": "Term (the whole part)? ",
-    "leftover": "What's left over? ",
-    "convergent": "Convergent? ",
-    "period": "Has the pattern come around? Type its length, or Enter if not: ",
-}
+from tutor import PROMPTS
 
 
 @dataclass(frozen=True)
@@ -433,9 +425,7 @@ def plan(n, by_hand):
 
 def work(n, by_hand):
     turns = list(plan(n, by_hand))
-    typed = "".join(f"{s.line}\n" for s in turns)
-    command = [os.environ["PROGRAM"], *["--by-hand"] * by_hand, str(n)]
-    done = subprocess.run(command, input=typed, capture_output=True, encoding="utf-8", timeout=60)
+    done = tutor.run(["--by-hand", n] if by_hand else [n], [s.line for s in turns])
     lesson, summary = done.stdout.split("\nSquaring the convergents")
     parts = re.split("(" + "|".join(map(re.escape, PROMPTS.values())) + ")", lesson)
     assert done.returncode == 0 and parts[1::2] == [PROMPTS[s.question] for s in turns], n

@@ -6,11 +6,10 @@ writes each leftover in a different form, and tries every length up to the perio
 """
 import itertools
 import math
-import os
 import re
-import subprocess
 from fractions import Fraction
 
+import tutor
 from numbers_with_roots import expand, fold
 
 
@@ -41,10 +40,7 @@ def work(n, wrong_lengths):
     wrong = [length for length in range(1, period) if wrong_lengths]
     lines += wrong + [period]
 
-    typed = "".join(f"{line}\n" for line in lines)
-    done = subprocess.run(
-        [os.environ["PROGRAM"], str(n)], input=typed, capture_output=True, encoding="utf-8", timeout=60
-    )
+    done = tutor.run([n], lines)
     right = 2 * len(steps) + 1
     assert f"Grade: {right} right out of {right + len(wrong)} " in done.stdout, n
     assert f"Right. The period is {period}:" in done.stdout, n
@@ -68,10 +64,7 @@ def list_early(n):
     terms = ",".join(map(str, cycle))
     outputs = set()
     for answer in [len(cycle), f"[{first}; {terms}]", *[terms] * (len(cycle) > 1)]:
-        done = subprocess.run(
-            [os.environ["PROGRAM"], str(n)],
-            input="show\n" * 4 + f"{answer}\n", capture_output=True, encoding="utf-8", timeout=60,
-        )
+        done = tutor.run([n], ["show"] * 4 + [answer])
         assert done.returncode == 0 and "Grade: 1 right out of 5 " in done.stdout, n
         outputs.add(done.stdout.replace(f"if not: {answer}\n", ""))
     assert len(outputs) == 1, n
@@ -89,11 +82,7 @@ def work_to_the_limit(n):
             break
         lines += [f"{7 * top}/{7 * bottom}", ""]
 
-    typed = "".join(f"{line}\n" for line in lines + [f"{top}/{bottom}"])
-    done = subprocess.run(
-        [os.environ["PROGRAM"], "--by-hand", str(n)],
-        input=typed, capture_output=True, encoding="utf-8", timeout=120,
-    )
+    done = tutor.run(["--by-hand", n], [*lines, f"{top}/{bottom}"])
     steps = len(terms) - 1
     assert done.returncode == 1 and "over 1,000 digits" in done.stderr, n
     assert done.stdout.count("Convergent? ") == steps - 1, n

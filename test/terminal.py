@@ -7,6 +7,8 @@ import subprocess
 import sys
 import termios
 
+import tutor
+
 
 def at_terminal(line):
     """Gives this line as the first term of √7, and then quits."""
@@ -15,13 +17,13 @@ def at_terminal(line):
     modes[3] &= ~termios.ECHO  # Nothing reads the screen.
     termios.tcsetattr(terminal, termios.TCSANOW, modes)
     with subprocess.Popen(
-        [os.environ["PROGRAM"], "7"],
+        tutor.command([7]),
         stdin=terminal, stdout=subprocess.PIPE, stderr=subprocess.STDOUT, encoding="utf-8",
-    ) as tutor, open(keyboard, "w") as keys:
+    ) as process, open(keyboard, "w") as keys:
         print(line, "quit", sep="\n", file=keys, flush=True)
-        output = tutor.communicate()[0]
+        output = process.communicate()[0]
     os.close(terminal)
-    return tutor.returncode, output
+    return process.returncode, output
 
 
 def verdict(code, output):
@@ -33,11 +35,8 @@ def verdict(code, output):
 
 
 def through_pipe(line):
-    done = subprocess.run(
-        [os.environ["PROGRAM"], "7"],
-        input=f"{line}\n", stdout=subprocess.PIPE, stderr=subprocess.STDOUT, encoding="utf-8",
-    )
-    return done.returncode, done.stdout
+    done = tutor.run([7], [line])
+    return done.returncode, done.stdout + done.stderr
 
 
 # Other systems' terminals stop taking keys when the line is full.

@@ -4,26 +4,30 @@
 A transcript starts with its command. The tutor shows piped replies, so each follows its prompt.
 """
 import difflib
-import os
 import pathlib
-import re
-import subprocess
 
-REPLY = re.compile(
-    r"^(?:Pick a whole number:|Flipped\?|Term \(the whole part\)\?|What's left over\?|Convergent\?"
-    r"|Has the pattern .* if not:) (.*)$",
-    re.M,
-)
+import tutor
 
-paths = sorted(pathlib.Path(__file__).with_name("transcripts").glob("*.txt"))
+
+def typed_lines(transcript):
+    prompts = [tutor.PICK_PROMPT, *tutor.PROMPTS.values()]
+    lines = [
+        line.removeprefix(prompt)
+        for line in transcript.split("\n") for prompt in prompts if line.startswith(prompt)
+    ]
+    # A last prompt with no reply is where the input ends.
+    return lines if lines[-1] else lines[:-1]
+
+
+def replay(name, transcript):
+    command, expected = transcript.split("\n", 1)
+    done = tutor.run(command.split()[2:], typed_lines(expected))
+    changes = difflib.unified_diff(expected.splitlines(True), done.stdout.splitlines(True), name)
+    assert (done.returncode, done.stdout, done.stderr) == (0, expected, ""), "".join(changes)
+
+
+folder = pathlib.Path(__file__).parent
+paths = sorted(folder.glob("transcripts/*.txt"))
 assert paths
 for path in paths:
-    command, expected = path.read_text(encoding="utf-8").split("\n", 1)
-    # A last prompt with no reply is where the input ends.
-    typed = "\n".join(REPLY.findall(expected)).rstrip("\n") + "\n"
-    done = subprocess.run(
-        [os.environ["PROGRAM"], *command.split()[2:]],
-        input=typed, capture_output=True, encoding="utf-8", timeout=60,
-    )
-    changes = difflib.unified_diff(expected.splitlines(True), done.stdout.splitlines(True), path.name)
-    assert (done.returncode, done.stdout, done.stderr) == (0, expected, ""), "".join(changes)
+    replay(path.name, path.read_text(encoding="utf-8"))
