@@ -2,6 +2,12 @@
 """Replays each lesson in transcripts/ through the built program, which has to print just the same.
 
 A transcript starts with its command. The tutor shows piped replies, so each follows its prompt.
+
+The files in transcripts/ copy the owner's cases in examples.jsonl and ticket.jsonl. Those two are
+rewritten or removed between tickets, so no test may read them. Since a case and its copy both have
+to match the program word for word, this script fails when a ticket changes a case's output, until
+the copy is changed too. A new case has to be copied by hand: write `$ roots` and its `args` on one
+line, and then its `output`. A case that ends in an error goes in src/main.tests instead.
 """
 import difflib
 import pathlib
