@@ -46,7 +46,7 @@ pub fn read(typed: Str, n: Int) -> Answer {
 }
 
 // An answer, or any part of one.
-type Expression { value: Surd, shape: Shape = :other }
+type Expression { value: Surd, shape: Shape = Shape {} }
 
 // Its flags are for what counts wherever it stands in an answer. Each is set as that's read.
 type Parser {
@@ -81,7 +81,7 @@ fn Parser.product(edit self) -> Expression {
       if @input.skip_to_token() == '/' { fail Unreadable.ambiguous }
       product = Expression {
         value: product.value.mul(reciprocal, @n),
-        shape: :quotient(take product.shape, take divisor.shape),
+        shape: product.shape.over(divisor.shape),
       }
     } else if @input.eat_token("*") {
       product = Expression { value: product.value.mul(@unmarked_product().value, @n) }
@@ -116,24 +116,17 @@ fn Parser.divisor(edit self) -> Expression {
 }
 
 fn Parser.signed(edit self) -> Expression {
-  var signs = 0, is_negative = false
-  loop {
-    if @input.eat_token("-") {
-      is_negative = not is_negative
-    } else if not @input.eat_token("+") {
-      break
-    }
-
-    signs += 1
+  var pluses = 0, minuses = 0
+  while @input.skip_to_token() is some('+' | '-') {
+    if @input.eat("+") { pluses += 1 }
+    if @input.eat("-") { minuses += 1 }
   }
 
-  if signs == 0 { return @atom() }
   Expression { value, shape } = @atom()
-  if is_negative {
-    return Expression { value: value.neg(), shape: :other_signs(shape) }
+  Expression {
+    value: if minuses % 2 == 1 { value.neg() } else { value },
+    shape: shape.after_signs(pluses, minuses),
   }
-
-  Expression { value, shape: if signs == 1 { :plus(shape) } else { :other_signs(shape) } }
 }
 
 fn Parser.atom(edit self) -> Expression {
@@ -141,14 +134,14 @@ fn Parser.atom(edit self) -> Expression {
 
   if @input.eat_token("(") {
     Expression { value, shape } = @sum_until(")")
-    return Expression { value, shape: :round_brackets(shape) }
+    return Expression { value, shape: shape.in_round_brackets() }
   }
 
   // [x] may be x or its whole part, and those agree only for a whole number.
   if @input.eat_token("[") {
     Expression { value, shape } = @sum_until("]")
     if value.to_whole() is none { fail Unreadable.ambiguous_brackets }
-    return Expression { value, shape: :square_brackets(shape) }
+    return Expression { value, shape: shape.in_square_brackets() }
   }
 
   // {x} may be x or its fractional part.
@@ -197,7 +190,7 @@ fn Parser.number(edit self) -> Expression {
   // 0.1(6) may be a product, or the recurring decimal 0.1666….
   if has_point and @is_at_bracketed_digits() { fail Unreadable.ambiguous_decimal }
   value = decimal_value(whole + fraction, fraction.size) else fail Unreadable.syntax
-  Expression { value, shape: if has_point { :decimal } else { :digits } }
+  Expression { value, shape: Shape { kind: if has_point { :decimal } else { :digits } } }
 }
 
 fn Parser.is_at_bracketed_digits(self) -> Bool {
