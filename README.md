@@ -1,74 +1,123 @@
 # Square Roots That Repeat
 
-A terminal tutor for the continued fraction of a square root. You pick a whole number, and type each
-term and what's left over. It points out your slips, asks you to spot the period, and ends by
-squaring the convergents and giving you a grade.
+This is a terminal tutor for students of number theory who want to practice expanding a square root
+as a continued fraction. You pick a whole number and work through its root one step at a time. The
+tutor points out your slips, and asks you to spot when the terms begin to repeat. At the end it
+squares the convergents, to show them closing in on your number, and gives you a grade.
 
-## Running it
-Building needs Stet, Python 3.11 or later, and a C compiler. Keep out/roots.foreign beside the program.
+## A first lesson
+To build the tutor you need Stet, Python 3.11 or later, and a C compiler. Run
+`stet release -o out/roots`, and keep out/roots.foreign beside the program.
 
-    stet release -o out/roots
-    out/roots              # suggests numbers for practice
-    out/roots 3            # starts on √3
-    out/roots --by-hand 7  # leaves all the working to you
+Here is a whole lesson on √5, with one slip and one hint. The student types what follows each
+question.
 
-Part of a lesson:
+```console
+$ out/roots 5
+At each step, give the term (the whole part) and then exactly what's left over.
+Write √5 as sqrt(5) or just r, as in (r - 5)/9. Any equal form will do.
+You can also type hint, show (for the answer), help or quit.
 
-    Step 1. Flip what was left: 1/(√3 - 1) = (√3 + 1)/2
-    Term (the whole part)? 1
-    Right. (√3 + 1)/2 is between 1 and 2, so the term is 1.
-    What's left over? r - 1/2
-    Put the numerator in brackets, or only its last part gets divided.
-    What's left over? (r - 1)/2
-    Right. (√3 - 1)/2 is left over.
-    So far √3 = [1; 1, …]
-    Has the pattern come around? Type its length, or Enter if not:
+Step 0. Start with √5.
+Term (the whole part)? 2
+Right. √5 is between 2 and 3, so the term is 2.
+What's left over? r + 1
+I read √5 + 1. The √5 part is right, so check the number beside it.
+What's left over? r - 2
+Right. √5 - 2 is left over.
 
-Write an answer in any equal form, with `+ - * /`, round brackets, and `sqrt(3)`, `√3` or just `r`
-for your root. So `(r - 1)/2`, `(√12 - 2)/4` and `1/(sqrt(3) + 1)` are all right above. You can
-also type `hint` (twice for more), `show`, `help` or `quit`.
+Step 1. Flip what was left: 1/(√5 - 2) = √5 + 2
+Term (the whole part)? hint
+Put 2 in place of √5, and round the result down.
+Term (the whole part)? 4
+Right. √5 + 2 is between 4 and 5, so the term is 4.
+What's left over? r - 2
+Right. √5 - 2 is left over.
+So far √5 = [2; 4, …]
+Has the pattern come around? Type its length, or Enter if not: 1
+Right. The period is 1: step 1 leaves √5 - 2, just as step 0 did.
+√5 = [2; (4)], where the part in round brackets repeats forever.
 
-Give the period as its length, or as the terms that repeat, in order from step 1. For √7, `4`,
-`1,1,1,4`, `(1, 1, 1, 4)`, `[2; 1, 1, 1, 4]` and `[2; (1, 1, 1, 4)]` all earn the same mark, at any
-step from step 1 on. If just one term repeats, use the last two forms, as in `[2; 4]` for √5. A
-wrong list is a slip, except as below, and if it differs from a step that you've done, the tutor
-names the first. A list that trails off in dots isn't counted. If the terms won't fit on a line,
-give their length.
+Squaring the convergents shows them closing in on 5, from each side in turn:
 
-The answers below may be rounded, or could mean two things. They neither earn nor cost a mark, and
-the question stays open.
+  convergent   its square       exactly
+  2/1          4.000000000000   5 - 1
+  9/4          5.062500000000   5 + 1/16
+  38/17        4.996539792387…  5 - 1/289
+  161/72       5.000192901234…  5 + 1/5184
+  682/305      4.999989250201…  5 - 1/93025
+  2889/1292    5.000000599066…  5 + 1/1669264
+  12238/5473   4.999999966615…  5 - 1/29953729
+  51841/23184  5.000000001860…  5 + 1/537497856
 
-| What isn't counted | Such as | Type instead |
-|-|-|-|
-| one whole number in brackets as the period, whatever its value | `(2)`, `[2]` | `2` for a length, or `[2; (2)]` for a term |
-| a flip or leftover with a decimal point, unless it's exact | `0.00`, `r/3 - 0.333` | the root and fractions, as in `r/3 - 1/3` |
-| a flip, leftover or convergent with a whole number and then a bracketed fraction anywhere in it, whatever its value | `4(4/11)`, `r/2 - 1(1/2)` | one fraction, as in `48/11` or `r/2 - 3/2`, or a `*` for a product |
-| a wrong list with a comma that has a digit just before it and exactly three just after it, or a length with such a comma | `[500; 1,000]`, `12,352` | `[500; 1000]` or `12352`, or a space after each comma between terms |
+Along the way: 9² - 5 × 4² = 1, which solves Pell's equation.
 
-It says that things are too large to handle, and stops with exit code 1, at a number of over 18
-digits, a period of over 1,000,000 terms, a convergent whose numerator has over 1,000 digits, or a
-line of over 4,000 bytes, counting its newline.
+Grade: 5 right out of 6 (83%), with 1 slip, 0 answers shown and 1 hint.
+```
+
+If you leave out the number, the tutor suggests some for practice.
+
+## Working a lesson
+Each step starts with a number. You give its whole part, which is the step's *term*, and then the
+*leftover*, which is the number minus the term. The next step starts with the *flip*, which is 1
+over that leftover.
+
+You can write an answer in any equal form, with `+ - * /`, round brackets, and `sqrt(7)`, `√7` or
+just `r` for your root. So in a lesson on √7, `(r - 1)/3`, `(√28 - 2)/6` and `2/(sqrt(7) + 1)` are
+all the same leftover. You can also type `hint` (twice for more), `show` to see the answer, `help`
+or `quit`.
+
+From step 1 on, each step ends by asking whether the pattern has come around. Press Enter to go on,
+or finish the lesson by giving the *period*, even if it hasn't come around yet. You can give it as
+the number of terms that repeat, or list exactly one round of them, starting from step 1. For √7,
+`4`, `1,1,1,4`, `(1, 1, 1, 4)`, `[2; 1, 1, 1, 4]` and `[2; (1, 1, 1, 4)]` are all right. To list
+just one term, use either of the last two forms, as in `[2; 4]` for √5. If the terms won't fit on a
+line, give their length.
 
 ### Working by hand
-With `--by-hand`, with or without a number, each step after step 0 asks for the flip, the term, the
-leftover, the convergent and the period.
+If you add `--by-hand`, as in `out/roots --by-hand 7`, each step after step 0 has two more
+questions. It begins by asking for the flip, which is *finished* once no divisor has a root in it.
+After the leftover it asks for the *convergent*, which is what the terms so far come to. That is
+finished once it's a whole number, or one over another. Neither has to be in lowest terms. The grade
+gets a second line, which shows how you did at each kind of question.
 
-    Step 2. Flip (√7 - 1)/3, and clear the root from the denominator.
-    Flipped? 3/(r-1)
-    That's equal, but a root is still in a denominator. (Not counted.)
-    Flipped? 3(r+1)/6
-    Right. 3/(√7 - 1) = 3(√7 + 1)/6 = (√7 + 1)/2
-    …
-    So far √7 = [2; 1, 1, …]
-    Convergent? 5/2
-    Right. The convergent is 5/2, and 5² - 7 × 2² = -3.
+## How answers are marked
+Your grade is the marks that you earned, out of all those that you earned or lost. It's rounded down
+to a whole percent.
 
-The flip is 1 over the last leftover, with no root in any divisor. The convergent is what the terms
-so far come to, as a whole number or one over another. Neither has to be reduced. An answer that's
-equal but unfinished, such as `2 + 1/2`, neither earns nor costs a mark. The grade gets a second
-line, to show what needs practice:
+**You earn a mark** for an answer that is exactly right, is finished, and can mean only one thing.
 
-    By question: flips 2 of 9, terms 3 of 3, leftovers 3 of 3, convergents 1 of 1.
+**You lose a mark** each time you type `show`, and for each *slip*. A slip is any wrong answer that
+isn't in the table below. The tutor says where it went wrong, and asks again.
+
+**Nothing else affects your grade.** Hints and help are free, and so is going on without giving the
+period. For the answers in this table, the tutor says "(Not counted.)" and asks again.
+
+| Question | What isn't counted | Example | What to type instead |
+|-|-|-|-|
+| any | The tutor can't read it. | `x - 2`, `1/2√7` | `r - 2`, `1/(2√7)` |
+| flip or convergent | It's equal, but unfinished. | `3/(r-1)`, `2 + 1/2` | `(r+1)/2`, `5/2` |
+| flip, leftover or convergent | It has a whole number and then a bracketed fraction, which could be a mixed number or a product. | `4(4/11)` | `48/11`, or a `*` for a product |
+| flip or leftover | It has a decimal point, and isn't exact. | `0.549`, `r/3 - 0.333` | `r/3 - 1/3` |
+| flip | Its value is a whole number or a plain fraction. | `14/9` | `(r+2)/3` |
+| leftover | Its value is a plain fraction that isn't whole. | `2/3` | `r - 2` |
+| leftover | It has already been flipped. | `1/(r-2)` | `r - 2` |
+| convergent | It has a decimal point. | `2.5` | `5/2` |
+| period | It can't be a length. | `0`, `2.5` | a whole number from 1 up |
+| period | It's one whole number in brackets, which could be a length or a term. | `(2)`, `[2]` | `2`, or `[2; (2)]` |
+| period | It's the only term that repeats. | `4` for √5 | `1`, or `[2; 4]` |
+| period | It isn't the right list, and has a comma that could mark thousands, with a digit just before it and exactly three just after. | `[500; 1,000]`, `12,352` | `[500; 1000]`, `12352`, or a space after each comma between terms |
+
+## Limits
+- `·` always means times, and is never a decimal point, so `1·5` is 5.
+- Multiplication and division are read from left to right. So `3(r+1) / 2·3` divides by 2 and then
+  multiplies by 3. To divide by both, write `3(r+1) / (2·3)`.
+- A line of over 4,000 bytes, counting its newline, stops the tutor with no grade.
+- The tutor won't start on a number of over 18 digits, or one whose period has over 1,000,000 terms.
+- The convergents stop before the first whose numerator has over 1,000 digits. You still get your
+  grade.
+
+In the last three cases it says that something is too large to handle, and exits with code 1.
 
 ## What's proved
 These rules start from your answer as the tutor read it, and end at what it decides. Reading what
@@ -88,18 +137,12 @@ you type, and putting each decision into words, are only tested.
 - **Arithmetic on your answer.** Each sum, product, negation, reciprocal and square root is exact,
   and so is the value of a number's digits. Only 0 has no reciprocal, and no root is refused if it's
   rational or a rational multiple of yours. Placing a decimal point is only tested.
-- **Marks.** An answer earns one mark just when it's the true flip, term, leftover, convergent or
-  period, and a flip or a convergent is finished. The period earns that mark as a length or a list.
-  But two forms never earn or cost a mark: one whole number in brackets as the period, and a flip,
-  leftover or convergent that may have a mixed number in it. Noticing those forms, a decimal point
-  or a thousands comma is only tested.
-- **What costs a mark.** An answer with the true value is never a slip, finished or not. Nor is a
-  command, a line that can't be read, or a flip or leftover with a decimal point. Any other answer
-  is a slip, except for those two forms and lists with thousands commas. These may go uncounted too:
-  - for a flip, a rational number
-  - for a leftover, a fraction, or the leftover flipped
-  - for a convergent, a decimal
-  - for the period, a number that can't be a length, or the one repeating term of a root such as √5.
+- **Marks.** An answer earns a mark just when it's exactly right, is finished and can mean only one
+  thing. An answer with the true value is never a slip, finished or not.
+- **What isn't counted.** No answer goes uncounted unless it's in the table above. A command, a line
+  that can't be read, and a flip or leftover with a decimal point are never slips. Nor are the
+  table's mixed numbers, numbers in brackets and thousands commas. That the table's other wrong
+  answers are never slips is only tested.
 - **The score.** Each mark, slip, `hint` and `show` is counted once, under the kind of question that
   was open. The grade's totals add up those counts.
 - **The order.** The questions come in order from step 0, and each but the period is answered or
@@ -123,24 +166,24 @@ a number is put in lowest terms, the tutor checks that the division leaves no re
 that overflowed would stop the program too, and never give a wrong answer.
 
 ## What's only tested
-- **Reading what you type:** your number, the symbols, brackets, the order of operations and what's
-  refused as having two readings. Generated formulas are written in every spelling and read back,
-  and each character below U+3100 is tried as an operator. Notation from other courses, such as
-  `[x]` or `0.(3)`, has to be read as it's meant or else refused. Generated lists of terms are
-  read back too.
-- **Whether an answer is finished.** The same formulas are checked for a root in a divisor, for a
-  decimal point, for being one fraction and for a mixed number anywhere in them. Numbers in brackets
-  and lists with thousands commas are generated too, and typed into lessons.
-- That the lesson is on the number and in the mode that you picked, and that a line reaches it
-  whole. test/terminal.py pastes answers on each side of the limit at a real terminal.
-- **All that's printed,** including the hints, the grade's percentage, and that numbers are in
-  lowest terms. test/facts.py makes every slip and asks for every hint, at each step of 57 lessons,
-  with and without `--by-hand`, and checks each sentence of the replies with arithmetic of its own.
-  test/transcripts/ has whole lessons that are replayed word for word. That the right list gets the
-  same reply as the right length is tested too.
-- Which slip is named when several are true.
-- How far the closing table goes, its decimals, and that each square is closer than the last and on
-  the other side.
+- **Reading what you type.** This covers your number, the symbols, brackets, the order of operations
+  and what's refused as having two readings. Generated formulas are written in every spelling and
+  read back, and each character below U+3100 is tried as an operator. Notation from other courses,
+  such as `[x]` or `0.(3)`, has to be read as it's meant or else refused. Generated lists of terms
+  are read back too.
+- **Noticing how an answer is written.** The same formulas are checked for a root in a divisor, for
+  a decimal point, for being one fraction and for a mixed number anywhere in them. Numbers in
+  brackets and lists with thousands commas are generated too, and typed into lessons.
+- **Getting your input to the lesson.** Tests check that the lesson is on the number and in the mode
+  that you picked, and that a line reaches it whole. test/terminal.py pastes answers on each side of
+  the limit at a real terminal.
+- **All that's printed.** This covers the hints, the grade's percentage, that numbers are in lowest
+  terms, which slip is named when several are true, and that the right list gets the same reply as
+  the right length. test/facts.py makes every slip and asks for every hint, at each step of 57
+  lessons, with and without `--by-hand`, and checks each sentence of the replies with arithmetic of
+  its own. The lessons in test/transcripts/, and the one on this page, are replayed word for word.
+- **The closing table.** Tests check how far it goes, its decimals, and that each square is closer
+  than the last and on the other side.
 
 The tests also compare the terms and periods for every number up to 1,000 with Euclid's algorithm,
 and test/student.py works whole lessons through the built program, with convergents of her own.

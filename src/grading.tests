@@ -57,7 +57,8 @@ test "the denominator isn't blamed when the numerator is wrong" {
 }
 
 test "a decimal or a flipped leftover is neither right nor wrong" {
-  expect verdict(7, 0, :leftover, "0.6457513110645906") == :not_counted(:rounded_without_root)
+  expect verdict(7, 0, :leftover, each("0.6457513110645906", "2/3"))
+    == :not_counted(:rounded_without_root)
   expect verdict(7, 0, :leftover, each("(r+2)/3", "1/(r-2)")) == :not_counted(:already_flipped)
   expect verdict(2, 0, :leftover, "r+1") == :not_counted(:already_flipped)
 }

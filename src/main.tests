@@ -43,6 +43,9 @@ test "what's too large to handle stops the tutor, and it says so" with scenarios
     long_answer = run_command("7", input: "9".repeat(5000) + "\n2\n")
     expect long_answer.exit_code == 1 and long_answer.stderr.contains("too large to handle")
     expect not long_answer.stdout.contains("Right")
+
+    after_a_mark = run_command("7", input: "2\n" + "9".repeat(5000) + "\n")
+    expect after_a_mark.exit_code == 1 and not after_a_mark.stdout.contains("Grade")
   })
 }
 

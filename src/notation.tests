@@ -36,6 +36,7 @@ test "operators bind as they do in school" {
   expect read("r + 2/3", 7).value.equals(2, 3, 3)
   expect read("8 - 2 - 1", 7).value.equals(5, 0, 1)
   expect read(each("8/2 ÷ 2", "8/2*1/2"), 7).value.equals(2, 0, 1)
+  expect read("3(r+1) / 2·3", 7).value.equals(9, 9, 2)
   expect read("1 - 2*-3", 7).value.equals(7, 0, 1)
 }
 

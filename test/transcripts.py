@@ -1,5 +1,5 @@
 #!/usr/bin/env python3
-"""Replays each lesson in transcripts/ through the built program, which has to print just the same.
+"""Replays the lessons in transcripts/ and README.md. The built program has to print just the same.
 
 A transcript starts with its command. The tutor shows piped replies, so each follows its prompt.
 
@@ -11,6 +11,7 @@ line, and then its `output`. A case that ends in an error goes in src/main.tests
 """
 import difflib
 import pathlib
+import re
 
 import tutor
 
@@ -37,3 +38,7 @@ paths = sorted(folder.glob("transcripts/*.txt"))
 assert paths
 for path in paths:
     replay(path.name, path.read_text(encoding="utf-8"))
+
+readme = (folder.parent / "README.md").read_text(encoding="utf-8")
+[lesson] = re.findall(r"```console\n(.*?)```", readme, re.S)
+replay("README.md", lesson)
