@@ -3,10 +3,10 @@
 ## Rules that must always hold
 1. A correct answer is never marked wrong, however it's written, and a wrong answer is never marked
    right. So a finished answer with one reading is marked right just when it's exactly right.
-2. How an answer is written never costs a mark. That covers a line that can't be read, an equal but
-   unfinished answer, a flip or leftover with a decimal point, and what could mean two things in one
-   of the ways that README.md lists. An unfinished answer earns no mark either, and nor does one
-   number in brackets as the period.
+2. These never cost a mark: a line that can't be read, an equal but unfinished answer, a flip or
+   leftover with a decimal point, and what could mean two things in one of the ways that README.md's
+   table lists. An unfinished answer earns no mark either, and nor does one number in brackets as
+   the period.
 3. The terms that the tutor expects are the true continued fraction of the number's square root.
 4. The period that it accepts is the shortest true one, and a few terms that happen to repeat never
    fool it. The right list of terms earns just what the right length does.
